@@ -1,0 +1,86 @@
+// The wood: trees and bramble thickets on either side of a frozen brook.
+import random { Rng }
+import ./grid { Square }
+
+// Each try plants a thicket if there's room, which comes to about a dozen.
+const thicket_tries = 80
+const thicket_spacing = 7
+const tree_tries = 170
+
+pub table Ground | takes_prints: Bool | is_walkable: Bool {
+  snow           | true               | true
+  ice            | false              | true
+  brambles       | false              | false
+  pine           | false              | false
+  birch          | false              | false
+}
+
+// Where the tracker enters. Nothing grows on the edge of the wood, so it's always open.
+pub const gate = Square { x: grid.width / 4, y: grid.height - 1 }
+
+pub type Wood {
+  // Every square that isn't here is open snow.
+  features: Map<Square, Ground>,
+  // Each thicket is two squares by two. These are their north-west corners.
+  pub readonly thickets: List<Square>,
+}
+
+// A field of snow with nothing in it.
+pub fn Wood.bare() -> Wood { Wood { features: Map(), thickets: [] } }
+
+pub fn Wood.grow(edit rng: Rng) -> Wood {
+  var wood = Wood.bare()
+  wood.freeze_brook(edit rng)
+  for _ in 0..thicket_tries { wood.try_thicket(random_square(edit rng)) }
+  for _ in 0..tree_tries {
+    wood.try_tree(random_square(edit rng), if rng.chance(0.6) { :pine } else { :birch })
+  }
+
+  wood
+}
+
+pub fn Wood.ground(self, square: Square) -> Ground { @features.get(square) else :snow }
+
+// Returns a square that isn't on the edge of the wood or next to it.
+pub fn random_square(edit rng: Rng) -> Square {
+  Square { x: rng.between(2, grid.width - 3), y: rng.between(2, grid.height - 3) }
+}
+
+pub fn Wood.random_snow(self, edit rng: Rng) -> Square {
+  loop {
+    square = random_square(edit rng)
+    if @ground(square) is :snow { return square }
+  }
+}
+
+fn Wood.freeze_brook(edit self, edit rng: Rng) {
+  middle = F64(grid.width / 2 + rng.between(-2, 6))
+  (wide_phase, tight_phase) = (rng.float() * 6.0, rng.float() * 6.0)
+  for square in grid.all_squares() {
+    y = F64(square.y)
+    center = middle + 4.5 * (y / 6.0 + wide_phase).sin() + 1.2 * (y / 2.5 + tight_phase).sin()
+    if (F64(square.x) - center).abs() < 1.3 { @features[square] = :ice }
+  }
+}
+
+// Nothing is planted unless there's open snow all around it. So there's a way round everything,
+// and no square is cut off.
+fn Wood.is_clear(self, square: Square) -> Bool {
+  square.around(1).all(near => @ground(near) is :snow)
+}
+
+fn Wood.try_thicket(edit self, corner: Square) {
+  squares = corner.around(1).filter(square => square.x >= corner.x and square.y >= corner.y)
+  is_apart = @thickets.all(other => other.distance(corner) >= thicket_spacing)
+  if is_apart and squares.all(square => @is_clear(square)) {
+    for square in squares { @features[square] = :brambles }
+    @thickets.push(corner)
+  }
+}
+
+// Trees stand back from the thickets, so that an animal can come at one from any side.
+fn Wood.try_tree(edit self, square: Square, tree: Ground) {
+  if @is_clear(square) and square.around(2).all(near => @ground(near) is not :brambles) {
+    @features[square] = tree
+  }
+}
