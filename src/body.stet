@@ -1,0 +1,85 @@
+// How any animal picks its way through the wood. Its own module decides where it wants to go.
+import random { Rng }
+import ./grid { Heading, Square }
+import ./snow { Snow }
+import ./steps { Animal, Gait, Motive, Step, Time }
+import ./wood { Wood }
+
+// What the animals share while the night is being lived.
+pub data World { snow: Snow, rng: Rng, now: Time }
+
+// A body only moves by `step`, so the snow hears of every move.
+pub type Body {
+  pub readonly animal: Animal,
+  pub readonly at: Square,
+  pub readonly heading: Heading,
+}
+
+// An animal dislikes turning, and doesn't quite keep to the shortest way. Both are in squares.
+const turn_cost = 0.22
+const wobble = 1.0
+
+pub fn Body.new(animal: Animal, at: Square) -> Body { Body { animal, at, heading: :north } }
+
+// Takes one step that leads toward the target.
+pub fn Body.approach(edit self, edit world: World, target: Square, motive: Motive) {
+  wants_cover = world.snow.wood.ground(target) is :brambles and @at.distance(target) <= 2
+  @steer(edit world, motive, wants_cover, landing => landing.straight_distance(target))
+}
+
+// Takes one bound that leads away from the danger.
+pub fn Body.flee(edit self, edit world: World, danger: Square) {
+  @steer(edit world, :fleeing, false, landing => -landing.straight_distance(danger))
+}
+
+// Steps in the cheapest direction, or stays put if every way is blocked.
+fn Body.steer(
+  edit self,
+  edit world: World,
+  motive: Motive,
+  wants_cover: Bool,
+  cost: fn(Square) -> F64,
+) {
+  var best: (F64, Heading, Square)? = none
+  for heading in Heading.all {
+    landing = @landing(world.snow.wood, heading, motive.gait, wants_cover) else continue
+    total = cost(landing) + turn_cost * F64(@heading.turns_to(heading)) + wobble * world.rng.float()
+    if best is not some(rival) or total < rival.0 { best = (total, heading, landing) }
+  }
+
+  if best is some((_, heading, landing)) { @step(edit world, heading, landing, motive) }
+}
+
+// Returns where a step would come down, or none if something is in its way.
+fn Body.landing(self, wood: Wood, heading: Heading, gait: Gait, wants_cover: Bool) -> Square? {
+  var square = @at
+  for _ in 0..gait.squares {
+    square = try square.moved(heading)
+    ground = wood.ground(square)
+    if not (ground.is_walkable or (wants_cover and ground is :brambles)) { return none }
+  }
+
+  square
+}
+
+fn Body.step(edit self, edit world: World, heading: Heading, to: Square, motive: Motive) {
+  // The step that the snow records is the move that the animal makes.
+  claim world.snow.steps.size == (old world.snow.steps).size + 1
+  claim world.snow.steps.last() is some(step)
+    and step.animal == @animal
+    and step.from == old @at
+    and step.to == @at
+
+  stretch = world.rng.between(90, 110)
+  world.snow.tread(Step {
+    animal: @animal,
+    time: world.now,
+    from: @at,
+    to,
+    heading,
+    motive,
+    stretch,
+  })
+
+  (@at, @heading) = (to, heading)
+}

@@ -1,0 +1,42 @@
+// One whole night, lived minute by minute before the tracker arrives.
+import random { Rng }
+import ./body { World }
+import ./grazer { Grazer }
+import ./grid { Square }
+import ./snow { Snow }
+import ./steps { Animal, hour, minute }
+import ./wood { Wood }
+
+pub const start = 3 * hour
+pub const dawn = 7 * hour
+
+// Within each minute the animals take turns, this many seconds apart, so no two steps tie.
+const turn_seconds = 10
+
+const hares = [Animal.first_hare, Animal.second_hare, Animal.third_hare]
+
+pub type Night { pub readonly snow: Snow }
+
+pub fn Night.live(edit rng: Rng) -> Night {
+  wood = Wood.grow(edit rng)
+  var homes = copy wood.thickets
+  rng.shuffle(edit homes)
+  var grazers = List.filled_by(hares.size, index => Grazer(hares[index], homes[index]))
+  grazers.push(Grazer(:deer, edge_square(edit rng)))
+
+  var world = World { snow: Snow(wood), rng: random.new(rng.next()), now: start }
+  for time in start..dawn by minute {
+    world.now = time
+    for edit grazer in grazers {
+      grazer.act(edit world)
+      world.now += turn_seconds
+    }
+  }
+
+  Night { snow: world.snow }
+}
+
+// Returns a square on the north or the south edge, where an animal can come into the wood.
+fn edge_square(edit rng: Rng) -> Square {
+  Square { x: rng.below(grid.width), y: if rng.chance(0.5) { 0 } else { grid.height - 1 } }
+}
