@@ -32,6 +32,12 @@ pub fn Body.flee(edit self, edit world: World, danger: Square) {
   @steer(edit world, :fleeing, false, landing => -landing.straight_distance(danger))
 }
 
+// Undoes a walking step that it took with this heading, which brings it down on its own print.
+pub fn Body.retrace(edit self, edit world: World, heading: Heading) {
+  back = heading.turned(4)
+  @step(edit world, back, @at.moved(back) else panic("it came from inside the wood"), :roaming)
+}
+
 // Steps in the cheapest direction, or stays put if every way is blocked.
 fn Body.steer(
   edit self,

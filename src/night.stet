@@ -1,6 +1,8 @@
 // One whole night, lived minute by minute before the tracker arrives.
 import random { Rng }
 import ./body { World }
+import ./events { Event }
+import ./fox { Fox }
 import ./grazer { Grazer }
 import ./grid { Square }
 import ./snow { Snow }
@@ -15,7 +17,7 @@ const turn_seconds = 10
 
 const hares = [Animal.first_hare, Animal.second_hare, Animal.third_hare]
 
-pub type Night { pub readonly snow: Snow }
+pub type Night { pub readonly snow: Snow, pub readonly events: List<Event> }
 
 pub fn Night.live(edit rng: Rng) -> Night {
   wood = Wood.grow(edit rng)
@@ -25,15 +27,18 @@ pub fn Night.live(edit rng: Rng) -> Night {
   grazers.push(Grazer(:deer, edge_square(edit rng)))
 
   var world = World { snow: Snow(wood), rng: random.new(rng.next()), now: start }
+  var fox = Fox(edit world, edge_square(edit rng), bed: homes[hares.size])
   for time in start..dawn by minute {
     world.now = time
     for edit grazer in grazers {
       grazer.act(edit world)
       world.now += turn_seconds
     }
+
+    fox.act(edit world)
   }
 
-  Night { snow: world.snow }
+  Night { snow: world.snow, events: fox.events }
 }
 
 // Returns a square on the north or the south edge, where an animal can come into the wood.

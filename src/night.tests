@@ -31,12 +31,39 @@ test "nobody goes through a tree, and the deer stays out of the brambles" (seed:
   }
 }
 
-test "the hares and the deer all leave a trail" (seed: u64) {
+test "every animal leaves a trail" (seed: u64) {
   night = lived(seed)
-  for animal in Animal.all { expect animal is :fox or night.steps_of(animal).size >= 15 }
+  for animal in Animal.all { expect night.steps_of(animal).size >= 15 }
 }
 
 test "a seed always gives the same night, and the next seed another" {
   expect lived(7).snow.steps == lived(7).snow.steps
   expect lived(7).snow.steps != lived(8).snow.steps
+}
+
+test "each event is placed where the fox's steps had brought it" (seed: u64) {
+  night = lived(seed)
+  for event in night.events {
+    latest = night.steps_of(:fox).last_where(step => step.time <= event.time)
+    expect latest?.to == event.place
+  }
+}
+
+test "a sleeping fox is in the brambles, and never moves again" (seed: u64) {
+  night = lived(seed)
+  for event in night.events.filter(event => event.happening is :fell_asleep) {
+    expect night.snow.wood.ground(event.place) is :brambles
+    expect night.steps_of(:fox).all(step => step.time <= event.time)
+    expect night.events.last() == event
+  }
+}
+
+test "a fox that backtracks lays a print heading out over the one heading in" (seed: u64) {
+  night = lived(seed)
+  trail = night.steps_of(:fox)
+  for event in night.events.filter(event => event.happening is :backtracked) {
+    out = trail.find_where(step => step.time > event.time) else continue
+    expect trail[out].to == trail[out - 1].from
+    expect trail[out].heading == trail[out - 1].heading.turned(4)
+  }
 }
