@@ -8,7 +8,7 @@ const home_time = 6 * hour + 30 * minute
 // How far a hare strays from its thicket, in squares.
 const hare_range = 9
 
-type Plan = feeding(until: Time) | walking(to: Square)
+type Plan = feeding(until: Time) | walking(to: Square) | fleeing(danger: Square, bounds_left: Int)
 
 pub type Grazer { pub readonly body: Body, home: Square, plan: Plan }
 
@@ -16,9 +16,16 @@ pub fn Grazer.new(animal: Animal, home: Square) -> Grazer {
   Grazer { body: Body(animal, home), home, plan: :feeding(0) }
 }
 
+pub fn Grazer.is_feeding(self) -> Bool { @plan is :feeding(_) }
+
+// It runs when it next acts, unless it's safe at home.
+pub fn Grazer.alarm(edit self, danger: Square) {
+  if @body.at != @home { @plan = :fleeing(danger, 2) }
+}
+
 // Lives one minute.
 pub fn Grazer.act(edit self, edit world: World) {
-  if world.now >= home_time {
+  if world.now >= home_time and @plan is not :fleeing(_, _) {
     if @body.at != @home { @body.approach(edit world, @home, :going_to_bed) }
     return
   }
@@ -28,7 +35,15 @@ pub fn Grazer.act(edit self, edit world: World) {
     :walking(meal) => {
       @body.approach(edit world, meal, :roaming)
       if @body.at.distance(meal) <= 1 {
-        @plan = :feeding(world.now + world.rng.between(18, 40) * minute)
+        @plan = :feeding(world.now + world.rng.between(30, 55) * minute)
+      }
+    }
+    :fleeing(danger, bounds_left) => {
+      @body.flee(edit world, danger)
+      @plan = if bounds_left > 1 {
+        :fleeing(danger, bounds_left - 1)
+      } else {
+        :feeding(world.now + 10 * minute)
       }
     }
   }

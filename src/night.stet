@@ -31,11 +31,12 @@ pub fn Night.live(edit rng: Rng) -> Night {
   for time in start..dawn by minute {
     world.now = time
     for edit grazer in grazers {
+      if fox.alarms(grazer.body) { grazer.alarm(fox.body.at) }
       grazer.act(edit world)
       world.now += turn_seconds
     }
 
-    fox.act(edit world)
+    fox.act(edit world, grazers)
   }
 
   Night { snow: world.snow, events: fox.events }

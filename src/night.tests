@@ -43,8 +43,13 @@ test "a seed always gives the same night, and the next seed another" {
 
 test "each event is placed where the fox's steps had brought it" (seed: u64) {
   night = lived(seed)
+  trail = night.steps_of(:fox)
   for event in night.events {
-    latest = night.steps_of(:fox).last_where(step => step.time <= event.time)
+    // A fright or a stalk begins just before that minute's step, and the rest come after it.
+    begins_step = event.happening is :startled_by_deer | :startled_by_snow | :began_stalk
+    latest = trail.last_where(
+      step => step.time < event.time or (step.time == event.time and not begins_step)
+    )
     expect latest?.to == event.place
   }
 }
@@ -66,4 +71,26 @@ test "a fox that backtracks lays a print heading out over the one heading in" (s
     expect trail[out].to == trail[out - 1].from
     expect trail[out].heading == trail[out - 1].heading.turned(4)
   }
+}
+
+test "the fox breaks into a run from a stalk when it chases, and from a walk when it's startled" (
+  seed: u64,
+) {
+  night = lived(seed)
+  trail = night.steps_of(:fox)
+  var frights = 0
+  for index, step in trail {
+    if step.motive.gait is not :run or trail[index - 1].motive == step.motive { continue }
+    lead_up = trail[..index].last_items(3).map(earlier => earlier.motive.gait)
+    if step.motive is :chasing {
+      expect lead_up == [:creep, :creep, :creep]
+    } else {
+      expect lead_up == [:walk, :walk, :walk]
+      frights += 1
+    }
+  }
+
+  expect frights <= 1
+  expect frights
+    == night.events.count(event => event.happening is :startled_by_deer | :startled_by_snow)
 }
