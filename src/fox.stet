@@ -81,6 +81,9 @@ pub fn Fox.alarms(self, other: Body) -> Bool {
 
 // A fright or a hare may take it off its round.
 fn Fox.look_around(edit self, edit world: World, grazers: [Grazer]) {
+  // On the ice it minds its footing, and there'd be no print to show where the change came.
+  if not world.snow.wood.ground(@body.at).takes_prints { return }
+
   if @fright(edit world, grazers) is some((happening, danger)) {
     @record(world, happening)
     @was_startled = true

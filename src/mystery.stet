@@ -1,0 +1,97 @@
+// A night that's fair to ask about, its two questions, and how a mark is judged.
+import random
+import ./events { Event }
+import ./grid { Square }
+import ./night { Night, dawn }
+import ./steps { Step }
+
+pub table Question | text: Str {
+  startled         | "where the fox was startled"
+  sleeping         | "where it sleeps"
+}
+
+// Every square beside the fox's thicket is this close to the fox.
+pub const found_within = 2
+pub const close_within = 5
+
+pub type Verdict = found | close | missed
+
+pub type Mystery { pub readonly night: Night, startle: Event, sleep: Event }
+  // The game asks only about events that left a print that's still readable when the walk begins.
+  claim is_fair(@night, :startled, @startle)
+  claim is_fair(@night, :sleeping, @sleep)
+
+spec fn is_fair(night: Night, question: Question, event: Event) -> Bool {
+  night.events.has(event) and answers(event, question) and any step in night.snow.steps {
+    is_left_by(step, question, event) and night.snow.readable(step.to, dawn).has(step)
+  }
+}
+
+fn answers(event: Event, question: Question) -> Bool {
+  match question {
+    :startled => event.happening is :startled_by_deer | :startled_by_snow
+    :sleeping => event.happening is :fell_asleep
+  }
+}
+
+// A fright leaves the fox's first bound from the spot. Going to sleep leaves a step beside the bed.
+fn is_left_by(step: Step, question: Question, event: Event) -> Bool {
+  step.animal is :fox and match question {
+    :startled => step.motive is :fleeing and step.from == event.place
+    :sleeping => step.motive is :going_to_bed and step.to.distance(event.place) == 1
+  }
+}
+
+fn fair_event(night: Night, question: Question) -> Event? {
+  claim if result is some(event) { is_fair(night, question, event) }
+  claim if result is none {
+    every event in night.events { not is_fair(night, question, event) }
+  }
+
+  night.events.first_where(
+    event => answers(event, question) and night.snow.steps.any(step => {
+      is_left_by(step, question, event) and night.snow.readable(step.to, dawn).has(step)
+    })
+  )
+}
+
+// Returns none if either question would be unfair.
+pub fn Mystery.of(take night: Night) -> Mystery? {
+  startle = try fair_event(night, :startled)
+  sleep = try fair_event(night, :sleeping)
+  Mystery { night, startle, sleep }
+}
+
+// Lives one night after another until one is fair. About two in three are.
+pub fn Mystery.generate(seed: u64) -> Mystery {
+  var rng = random.new(seed)
+  loop {
+    if Mystery.of(Night.live(edit rng)) is some(mystery) { return mystery }
+  }
+}
+
+pub fn Mystery.event(self, question: Question) -> Event {
+  claim is_fair(@night, question, result)
+
+  match question {
+    :startled => @startle
+    :sleeping => @sleep
+  }
+}
+
+pub fn Mystery.judge(self, question: Question, mark: Square) -> Verdict {
+  spec truth = @event(question).place
+  spec across = (mark.x - truth.x).abs()
+  spec down = (mark.y - truth.y).abs()
+  claim (result is :found) == (across <= 2 and down <= 2)
+  claim (result is :missed) == (across > 5 or down > 5)
+
+  distance = mark.distance(@event(question).place)
+  if distance <= found_within {
+    :found
+  } else if distance <= close_within {
+    :close
+  } else {
+    :missed
+  }
+}

@@ -1,0 +1,91 @@
+import ./steps { minute }
+
+fn lived(seed: u64) -> Night {
+  var rng = random.new(seed)
+  Night.live(edit rng)
+}
+
+test "both events left a fox's print close by, where she can kneel and read it" (seed: u64) {
+  mystery = Mystery.generate(seed)
+  snow = mystery.night.snow
+  for question in Question.all {
+    event = mystery.event(question)
+    expect event.place.around(3).any(square => {
+      snow.wood.ground(square).is_walkable and snow.readable(square, dawn).any(print => {
+        print.animal is :fox and (print.time - event.time).abs() <= 3 * minute
+      })
+    })
+  }
+}
+
+test "most nights are fair, and some are refused though the fox was startled" {
+  nights = List.filled_by(200, seed => lived(u64(seed)))
+  refused = nights.filter(night => Mystery.of(night) is none)
+  expect refused.size < 100
+  expect refused.any(night => night.events.any(event => answers(event, :startled)))
+}
+
+test "a mark beside the fox's thicket finds it, and a mark beside another doesn't" (seed: u64) {
+  mystery = Mystery.generate(seed)
+  wood = mystery.night.snow.wood
+  bed = mystery.event(:sleeping).place
+  for square in grid.all_squares().filter(square => wood.ground(square) is :brambles) {
+    for beside in square.around(1) {
+      expect (mystery.judge(:sleeping, beside) is :found) == (square.distance(bed) <= 1)
+    }
+  }
+}
+
+// The rest plays the game by the field guide. It uses only what kneeling shows: a print's species,
+// place, heading and stride.
+
+data Print { at: Square, from: Square, stride_cm: Int }
+
+fn fox_prints(mystery: Mystery) -> List<Print> {
+  seen = grid.all_squares().flat_map(square => mystery.night.snow.readable(square, dawn))
+  seen.filter(step => step.animal.species is :fox).map(step => {
+    back = step.to.moved(step.heading.turned(4), if step.stride_cm() > 100 { 3 } else { 1 })
+    Print {
+      at: step.to,
+      from: back else panic("it came from the wood"),
+      stride_cm: step.stride_cm(),
+    }
+  })
+}
+
+// Returns the squares where a walk, and not a creep or another bound, turns into a run.
+fn guess_startle(prints: [Print]) -> List<Square> {
+  prints.filter(print => print.stride_cm > 100).map(print => print.from).filter(square => {
+    pile = prints.filter(print => print.at == square)
+    not pile.is_empty() and pile.all(print => 30 < print.stride_cm < 100)
+  })
+}
+
+// Returns the thickets that the fox came to more often than it left.
+fn guess_bed(prints: [Print], thickets: [Square]) -> List<Square> {
+  thickets.filter(corner => {
+    prints.count(print => is_by(corner, print.at))
+      > prints.count(print => is_by(corner, print.from))
+  })
+}
+
+fn is_by(corner: Square, square: Square) -> Bool {
+  -1 <= square.x - corner.x <= 2 and -1 <= square.y - corner.y <= 2
+}
+
+// These two rules of thumb don't follow the trail, so a crossing or a gap on the ice can fool them.
+test "two rules of thumb about the prints solve most nights" {
+  var startles_found = 0, beds_found = 0
+  for seed in 0..200 {
+    mystery = Mystery.generate(u64(seed))
+    prints = fox_prints(mystery)
+    if guess_startle(prints) is [mark] and mystery.judge(:startled, mark) is :found {
+      startles_found += 1
+    }
+
+    beds = guess_bed(prints, mystery.night.snow.wood.thickets)
+    if beds is [mark] and mystery.judge(:sleeping, mark) is :found { beds_found += 1 }
+  }
+
+  expect startles_found >= 150 and beds_found >= 150
+}
