@@ -1,0 +1,110 @@
+// The tracker's morning: where she is, what she has seen and noted, and where she has put her
+// marks.
+import ./grid { Heading, Square }
+import ./mystery { Mystery, Question }
+import ./night { dawn }
+import ./snow { Clarity, Snow }
+import ./steps { Step, Time }
+import ./wood
+
+// Time passes only when she does something. These are in seconds.
+const pace_time = 6
+const crawl_time = 30
+const kneel_time = 30
+
+// How far she sees dents in the snow, and how far she can read prints from her knees, in squares.
+pub const sight = 6
+const reach = 1
+
+pub type Walk {
+  pub readonly mystery: Frozen<Mystery>,
+  pub readonly at: Square = wood.gate,
+  pub readonly now: Time = dawn,
+  pub readonly is_kneeling: Bool = false,
+  pub readonly marks: Map<Question, Square> = Map(),
+  seen: Set<Square> = Set(),
+  // The prints that she has read on each square, from the bottom up. Snow can't fill these.
+  notes: Map<Square, List<Step>> = Map(),
+}
+  claim every square, pile in @notes { is_true_note(@mystery.night.snow, square, pile) }
+
+// A note holds only steps that were really taken onto its square, with later ones over earlier.
+spec fn is_true_note(truth: Snow, square: Square, pile: [Step]) -> Bool {
+  snow.is_in_order(pile) and every step in pile { truth.steps.has(step) and step.to == square }
+}
+
+pub fn Walk.new(take mystery: Mystery) -> Walk {
+  // The walk begins at the very time for which the questions were found fair.
+  claim result.now == dawn
+
+  var walk = Walk { mystery: Frozen.of(mystery) }
+  walk.look()
+  walk
+}
+
+// Walks or crawls one square. Returns false if something's in the way, which takes no time.
+pub fn Walk.go(edit self, heading: Heading) -> Bool {
+  claim identical(@mystery, old @mystery) and @now >= old @now
+
+  next = @at.moved(heading) else return false
+  if not @mystery.night.snow.wood.ground(next).is_walkable { return false }
+  @at = next
+  @now += if @is_kneeling { crawl_time } else { pace_time }
+  @look()
+  true
+}
+
+pub fn Walk.kneel_or_stand(edit self) {
+  claim identical(@mystery, old @mystery) and @now >= old @now
+
+  @is_kneeling = not @is_kneeling
+  if @is_kneeling { @now += kneel_time }
+  @look()
+}
+
+// Puts this question's mark where she is, moving it if it was elsewhere.
+pub fn Walk.mark(edit self, question: Question) {
+  claim identical(@mystery, old @mystery) and @now == old @now
+
+  @marks[question] = @at
+}
+
+pub fn Walk.unmarked(self) -> Question? {
+  Question.all.first_where(question => not @marks.has(question))
+}
+
+pub fn Walk.has_seen(self, square: Square) -> Bool { @seen.has(square) }
+
+pub fn Walk.can_see(self, square: Square) -> Bool {
+  @at.straight_distance(square) <= F64(sight) + 0.5
+}
+
+// Returns what her notebook has for this square, from the bottom up.
+pub fn Walk.noted(self, square: Square) -> List<Step> {
+  claim is_true_note(@mystery.night.snow, square, result)
+
+  @notes.get(square) else []
+}
+
+// Returns the prints that can still be read where she is, from the bottom up.
+pub fn Walk.prints_here(self) -> List<Step> {
+  claim is_true_note(@mystery.night.snow, @at, result)
+
+  @mystery.night.snow.readable(@at, @now)
+}
+
+pub fn Walk.surface(self, square: Square) -> Clarity { @mystery.night.snow.surface(square, @now) }
+
+fn Walk.look(edit self) {
+  claim identical(@mystery, old @mystery) and @now == old @now
+
+  for square in @at.around(sight) {
+    if @can_see(square) { @seen.add(square) }
+  }
+
+  if not @is_kneeling { return }
+  for square in @at.around(reach) {
+    // A second reading could only show less than the first.
+    if not @notes.has(square) { @notes[square] = @mystery.night.snow.readable(square, @now) }
+  }
+}

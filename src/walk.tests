@@ -1,0 +1,78 @@
+import ./routes { route }
+import ./steps { hour }
+
+fn Walk.go_to(edit self, target: Square) {
+  for heading in route(@mystery.night.snow.wood, @at, target) { expect @go(heading) }
+}
+
+fn at_fresh_print() -> Walk {
+  var walk = Walk(Mystery.generate(1))
+  truth = copy walk.mystery.night.snow
+  latest =
+    truth.steps.last_where(step => truth.wood.ground(step.to).takes_prints) else panic("none")
+  walk.go_to(latest.to)
+  walk
+}
+
+test "she sees only what's near, and remembers it" {
+  var walk = Walk(Mystery.generate(1))
+  expect walk.has_seen(Square { x: 12, y: 23 }) and not walk.has_seen(Square { x: 12, y: 22 })
+  walk.go_to(Square { x: 40, y: 0 })
+  expect walk.has_seen(wood.gate) and not walk.can_see(wood.gate)
+}
+
+test "walking is quick, kneeling and crawling are slow, and the edge stops her" {
+  var walk = Walk(Mystery.generate(1))
+  expect not walk.go(:south) and walk.now == dawn
+  expect walk.go(:east) and walk.now == dawn + 6
+  walk.kneel_or_stand()
+  expect walk.go(:east) and walk.now == dawn + 66
+  walk.kneel_or_stand()
+  expect walk.now == dawn + 66 and not walk.is_kneeling
+}
+
+test "she notes a print only by kneeling, and keeps the note after the snow has filled it" {
+  var walk = at_fresh_print()
+  place = walk.at
+  expect walk.noted(place).is_empty()
+  walk.kneel_or_stand()
+  prints = walk.prints_here()
+  expect not prints.is_empty() and walk.noted(place) == prints
+
+  while walk.now < dawn + 5 * hour { walk.kneel_or_stand() }
+  expect walk.prints_here().is_empty() and walk.surface(place) is :filled
+  expect walk.noted(place) == prints
+}
+
+test "a mark can be moved, and both are needed" {
+  var walk = Walk(Mystery.generate(1))
+  walk.mark(:sleeping)
+  expect walk.unmarked() == :startled
+  _ = walk.go(:east)
+  walk.mark(:sleeping)
+  walk.mark(:startled)
+  expect walk.unmarked() is none and walk.marks.get(:sleeping) == walk.at
+}
+
+test "if she goes straight there, she can still read the fox's first bound" (seed: u64) {
+  var walk = Walk(Mystery.generate(seed))
+  bound = walk.mystery.night.snow.steps.first_where(
+    step => step.animal is :fox and step.motive is :fleeing
+  ) else panic("none")
+  walk.go_to(bound.to)
+  walk.kneel_or_stand()
+  expect walk.prints_here().has(bound)
+}
+
+test "she never stands in a tree or a thicket, and leaves no prints" (
+  seed: u64,
+  moves: List<Heading?>,
+) {
+  var walk = Walk(Mystery.generate(seed))
+  for move in moves {
+    if move is some(heading) { _ = walk.go(heading) } else { walk.kneel_or_stand() }
+    expect walk.mystery.night.snow.wood.ground(walk.at).is_walkable
+  }
+
+  expect walk.mystery.night.snow.steps == Mystery.generate(seed).night.snow.steps
+}
