@@ -22,3 +22,10 @@ pub table of_species(species: Species) -> Color {
   :hare => :rgb(44, 104, 196)
   :deer => :rgb(96, 108, 28)
 }
+
+// These are for text on the terminal's own background, which may be light or dark.
+pub table of_species_on_page(species: Species) -> Color {
+  :fox  => :rgb(226, 108, 36)
+  :hare => :rgb(84, 142, 226)
+  :deer => :rgb(138, 152, 52)
+}

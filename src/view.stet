@@ -4,6 +4,7 @@ import extra/tui { Key, Style }
 import ./app { App }
 import ./grid { Heading }
 import ./map
+import ./notebook
 import ./steps { Time, hour, minute }
 
 const move_keys: List<(Key, Heading)> = [
@@ -21,6 +22,8 @@ const move_keys: List<(Key, Heading)> = [
   (:char('n'), :south_east),
 ]
 
+const panel_columns = 28
+
 const bold = Style { bold: true }
 const dim = Style { dim: true }
 
@@ -32,9 +35,13 @@ pub fn show(edit app: App) {
 
 fn walk_screen(edit app: App) {
   title_bar(app.seed, if app.walk.is_kneeling { "kneeling" } else { "walking" }, app.walk.now)
-  ui.canvas(
-    (edit frame) => map.draw(edit frame, app.walk.at, square => map.known_tile(app.walk, square))
-  )
+  ui.row(height: :fill, () => {
+    ui.canvas(
+      (edit frame) => map.draw(edit frame, app.walk.at, square => map.known_tile(app.walk, square))
+    )
+    ui.column(width: :fixed(panel_columns), padding: (1, 0), () => notebook.show(app.walk))
+  })
+
   ui.label(app.notice, style: bold)
   ui.label(
     "arrows move  space {if app.walk.is_kneeling { "stand" } else { "kneel" }}  q quit",

@@ -49,3 +49,21 @@ test "a print shows its species and heading only once she has knelt by it" {
   player.go_to(print.from)
   expect player.press("").contains("f{print.heading.arrow}")
 }
+
+test "kneeling lists a pile from the top down, with each print's heading and stride" {
+  var player = Player(1)
+  truth = copy player.app.walk.mystery.night.snow
+  square = grid.all_squares().first_where(at => {
+    truth.readable(at, 8 * hour) is [under, top] and under.animal.species != top.animal.species
+  }) else panic("none")
+
+  player.go_to(square)
+  expect player.press("").contains("Something has stepped")
+  [earlier, later] = truth.readable(square, 8 * hour) else panic("it has two")
+  expect earlier.time < later.time
+  lines = player.press(" ").lines().map(line => Text(line))
+  expect lines[10].contains("top: {later.animal.species.name} {later.heading.arrow}")
+  expect lines[11].contains("{later.stride_cm()} cm")
+  expect lines[12].contains("under: {earlier.animal.species.name} {earlier.heading.arrow}")
+  expect lines[13].contains("{earlier.stride_cm()} cm")
+}

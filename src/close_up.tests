@@ -1,0 +1,60 @@
+import ./grid { Square }
+import ./steps { Animal, minute }
+
+fn print_of(animal: Animal, heading: Heading, time: Time = 0) -> Step {
+  square = Square { x: 5, y: 5 }
+  Step { animal, time, from: square, to: square, heading, motive: :roaming, stretch: 100 }
+}
+
+fn picture(pile: [Step], now: Time) -> Text {
+  var frame = Frame.new((26, 9))
+  draw(edit frame, pile, now)
+  frame.text()
+}
+
+test "every species and heading has a picture of its own" {
+  var pictures = Set<Text>()
+  for animal in [Animal.fox, Animal.first_hare, Animal.deer] {
+    for heading in Heading.all { pictures.add(picture([print_of(animal, heading)], 0)) }
+  }
+
+  expect pictures.size == 24
+}
+
+test "a fox's claws point the way that it was going" {
+  heading = each(Heading.all)
+  (right, ahead) = on_foot(heading, F64(heading.dx), F64(heading.dy))
+  expect right.abs() < 0.001 and ahead > 0.999
+}
+
+test "the later print is whole, and the earlier one loses what lies under it" {
+  pile = [print_of(:deer, :east), print_of(each(Animal.all), each(Heading.all), minute)]
+  var overlaps = 0
+  for y in -18..18 {
+    for x in -26..26 {
+      is_in = List.filled_by(2, layer => {
+        (right, ahead) = on_foot(pile[layer].heading, F64(x) + 0.5 - offset(layer, 2), F64(y) + 0.5)
+        pads(pile[layer].animal.species).any(pad => pad.covers(right, ahead, 0.0))
+      })
+
+      expect (layer_at(pile, x, y) == 1) == is_in[1]
+      if is_in[0] and is_in[1] { overlaps += 1 }
+    }
+  }
+
+  expect overlaps > 0
+}
+
+test "flakes cover more of a print as it ages, and none blows away" {
+  step = print_of(:fox, :north)
+  var counts = [0, 0]
+  for x in -26..26 {
+    under = [0, 100, 200].map(age => is_under_flake(step, age * minute, x, 3))
+    expect not under[0] and under.is_sorted()
+    for index in 0..2 {
+      if under[index + 1] { counts[index] += 1 }
+    }
+  }
+
+  expect 0 < counts[0] < counts[1]
+}

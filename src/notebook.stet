@@ -1,0 +1,79 @@
+// The panel beside the map during the walk.
+import extra/term_ui as ui
+import extra/tui { Run, Style }
+import ./close_up
+import ./palette
+import ./snow
+import ./steps { Step, Time }
+import ./walk { Walk }
+
+const picture_rows = 9
+
+// One mark on the ruler under a print.
+const ruler_cm = 14
+
+const dim = Style { dim: true }
+
+pub fn show(morning: Walk) {
+  if morning.is_kneeling { kneeling_view(morning) } else { standing_view(morning) }
+}
+
+fn standing_view(morning: Walk) {
+  ui.text(
+    if morning.surface(morning.at) is :filled {
+      "Smooth snow underfoot. Find a line of dents, and kneel on it."
+    } else {
+      "Something has stepped here. Kneel to read it."
+    }
+  )
+}
+
+fn kneeling_view(morning: Walk) {
+  pile = morning.prints_here()
+  ui.canvas(
+    height: :fixed(picture_rows),
+    (edit frame) => close_up.draw(edit frame, pile, morning.now),
+  )
+  if pile.is_empty() { ui.text(why_empty(morning)) }
+  for depth, step in pile.reversed() {
+    describe(
+      step,
+      if pile.size == 1 { "" } else if depth == 0 { "top: " } else { "under: " },
+      morning.now,
+    )
+  }
+}
+
+fn why_empty(morning: Walk) -> Str {
+  if morning.mystery.night.snow.wood.ground(morning.at) is :ice {
+    return "Bare ice takes no prints."
+  }
+
+  if morning.surface(morning.at) is :dent {
+    "Only a dent. Too much snow has fallen to read it."
+  } else {
+    "Smooth snow."
+  }
+}
+
+fn describe(step: Step, layer: Str, now: Time) {
+  species = step.animal.species
+  colored = Style { color: palette.of_species_on_page(species), bold: true }
+  ui.styled_text(
+    runs: [
+      Run { text: layer, style: dim },
+      Run { text: "{species.name} {step.heading.arrow} ", style: colored },
+      Run { text: snow.clarity(step, now).name },
+    ],
+    wraps: false,
+  )
+
+  stride = step.stride_cm()
+  ui.styled_text(
+    runs: [
+      Run { text: "{"{stride}".pad_start(3)} cm " },
+      Run { text: "━".repeat(stride.ceil_div(ruler_cm)), style: colored },
+    ],
+    wraps: false,
+  )
+}
