@@ -1,0 +1,77 @@
+// The true night, played back once her marks are in.
+import ./events { Event }
+import ./night { Night, dawn }
+import ./snow { Snow }
+import ./steps { Animal, Step, Time, minute }
+
+// The replay lingers on each event for this many ticks, so that there's time to read its caption.
+const lingering_ticks = 7
+
+pub type Replay {
+  // Everything before this time has been shown.
+  pub readonly now: Time = night.start,
+  pub readonly is_paused: Bool = false,
+  ticks_to_linger: Size = 0,
+}
+  claim night.start <= @now <= dawn
+
+pub fn Replay.new() -> Replay { Replay {} }
+
+pub fn Replay.is_playing(self) -> Bool { not @is_paused and @now < dawn }
+
+// Plays one minute, unless it's lingering.
+pub fn Replay.tick(edit self, truth: Night) {
+  if not @is_playing() { return }
+  if @ticks_to_linger > 0 {
+    @ticks_to_linger -= 1
+    return
+  }
+
+  before = @latest_event(truth)
+  @seek(@now + minute)
+  if @latest_event(truth) != before { @ticks_to_linger = lingering_ticks }
+}
+
+// Winding stops at either end of the night.
+pub fn Replay.seek(edit self, time: Time) {
+  (@now, @ticks_to_linger) = (time.clamp(night.start, dawn), 0)
+}
+
+// Stops on the minute of this event.
+pub fn Replay.stop_at(edit self, event: Event) {
+  @seek(event.time - event.time % minute + minute)
+  @is_paused = true
+}
+
+// At the end of the night, this plays it again.
+pub fn Replay.play_or_pause(edit self) {
+  if @now == dawn { self = Replay() } else { @is_paused = not @is_paused }
+}
+
+pub fn Replay.has_shown(self, event: Event) -> Bool { event.time < @now }
+
+pub fn Replay.latest_event(self, truth: Night) -> Event? {
+  truth.events.last_where(event => @has_shown(event))
+}
+
+// Returns the snow as it lay at this point in the night.
+pub fn Replay.snow(self, truth: Night) -> Snow {
+  // The replay has every step that had been taken by then, in order, and no other.
+  claim result.steps == truth.snow.steps.filter(step => step.time < @now)
+  claim identical(result.wood, truth.snow.wood)
+
+  var lying = Snow(truth.snow.wood)
+  for at, step in truth.snow.steps {
+    invariant lying.steps == truth.snow.steps[..at].filter(taken => taken.time < @now)
+    invariant identical(lying.wood, truth.snow.wood)
+
+    if step.time < @now { lying.tread(step) }
+  }
+
+  lying
+}
+
+// Returns the step that brought this animal to where it is, or none if it hasn't stirred yet.
+pub fn latest_step(lying: Snow, animal: Animal) -> Step? {
+  lying.steps.last_where(step => step.animal == animal)
+}

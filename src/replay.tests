@@ -1,0 +1,45 @@
+import ./grid
+import ./mystery { Mystery, Question }
+
+test "it plays through every event in order, and ends on the snow that she walked" (seed: u64) {
+  truth = copy Mystery.generate(seed).night
+  var replay = Replay(), ticks = 0
+  expect replay.snow(truth).steps.is_empty()
+  while replay.is_playing() {
+    before = replay.now
+    replay.tick(truth)
+    expect replay.now == before or replay.now == before + minute
+    ticks += 1
+  }
+
+  expect 240 < ticks <= 240 + lingering_ticks * truth.events.size
+  expect truth.events.all(event => replay.has_shown(event))
+  lying = replay.snow(truth)
+  expect grid.all_squares()
+    .all(square => lying.readable(square, dawn) == truth.snow.readable(square, dawn))
+}
+
+test "stopping at an answer shows the fox's step from it or into it" (seed: u64) {
+  solved = Mystery.generate(seed)
+  for question in Question.all {
+    event = solved.event(question)
+    var replay = Replay()
+    replay.stop_at(event)
+    step = latest_step(replay.snow(solved.night), :fox) else panic("it has moved")
+    expect replay.has_shown(event) and not replay.is_playing()
+    expect event.place == if question is :startled { step.from } else { step.to }
+  }
+}
+
+test "it can be paused, wound to either end and played again" {
+  truth = copy Mystery.generate(1).night
+  var replay = Replay()
+  replay.play_or_pause()
+  replay.tick(truth)
+  replay.seek(replay.now - 5 * minute)
+  expect replay.now == night.start
+  replay.seek(dawn + minute)
+  expect replay.now == dawn
+  replay.play_or_pause()
+  expect replay.now == night.start and replay.is_playing()
+}
