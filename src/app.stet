@@ -1,14 +1,19 @@
 // One sitting at the game, and what the player can do in it. This knows nothing about the screen.
 import ./grid { Heading }
-import ./mystery { Mystery }
+import ./mystery { Mystery, Question }
+import ./replay { Replay }
 import ./walk { Walk }
 
 pub type App {
   pub readonly seed: u64,
   pub readonly walk: Walk,
+  // It's none until she hands in her marks.
+  pub readonly replay: Replay? = none,
   // What came of her last action, if there's anything to say.
   pub readonly notice: Text = "",
 }
+  // The night stays hidden until both marks are placed.
+  claim @replay is none or (@walk.marks.has(:startled) and @walk.marks.has(:sleeping))
 
 pub fn App.new(seed: u64) -> App { App { seed, walk: Walk(Mystery.generate(seed)) } }
 
@@ -20,6 +25,34 @@ pub fn App.kneel_or_stand(edit self) {
   @walk.kneel_or_stand()
   @notice = ""
 }
+
+pub fn App.mark(edit self, question: Question) {
+  // Nobody moves a mark after seeing the answer.
+  claim if old @replay is not none { identical(self, old self) }
+
+  if @replay is not none { return }
+  @walk.mark(question)
+  @notice = "Marked {question.text}."
+  if @walk.unmarked() is none { @notice += " Press Enter when you're sure of both." }
+}
+
+pub fn App.hand_in(edit self) {
+  claim (@replay is not none) == (@walk.marks.has(:startled) and @walk.marks.has(:sleeping))
+  claim identical(@walk, old @walk)
+
+  if @walk.unmarked() is some(question) {
+    @notice = "First mark {question.text}."
+  } else {
+    @replay = Replay()
+  }
+}
+
+// Works the replay's controls, which can't touch the walk.
+pub fn App.control_replay(edit self, control: fn(edit Replay, Mystery)) {
+  if edit @replay is some(playback) { control(edit playback, @walk.mystery) }
+}
+
+pub fn App.next_wood(edit self) { self = App(@seed +% 1) }
 
 fn obstacle(morning: Walk, heading: Heading) -> Text {
   square = morning.at.moved(heading) else return "The wood ends here."

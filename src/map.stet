@@ -1,9 +1,11 @@
 // Draws the wood from above. Each square is two columns wide, which makes it look square.
 import extra/tui { Color, Frame, Style }
 import ./grid { Square }
+import ./mystery { Question }
 import ./palette
-import ./snow { Clarity }
-import ./steps { Species, Step }
+import ./replay { Replay }
+import ./snow { Clarity, Snow }
+import ./steps { Animal, Species, Step }
 import ./walk { Walk }
 import ./wood { Ground }
 
@@ -42,6 +44,7 @@ pub fn known_tile(morning: Walk, square: Square) -> Tile {
     }
   }
 
+  if mark_tile(morning, square) is some(tile) { return tile }
   if not morning.has_seen(square) {
     return Tile { text: "░░", style: Style { color: palette.mist, background: palette.dusk } }
   }
@@ -50,6 +53,72 @@ pub fn known_tile(morning: Walk, square: Square) -> Tile {
   notes = morning.noted(square)
   if notes.last() is some(top) { return print_tile(top, notes.size > 1, background) }
   ground_tile(morning.mystery.night.snow.wood.ground(square), morning.surface(square), background)
+}
+
+// The night as far as the replay has shown it.
+pub data Scene { playback: Replay, lying: Snow, animals: List<Step> }
+
+pub fn Scene.new(morning: Walk, playback: Replay) -> Scene {
+  lying = playback.snow(morning.mystery.night)
+  Scene {
+    playback,
+    animals: Animal.all.filter_map(animal => replay.latest_step(lying, animal)),
+    lying,
+  }
+}
+
+// The view follows the fox, from where it's about to come into the wood.
+pub fn Scene.focus(self, morning: Walk) -> Square {
+  if @animals.first_where(step => step.animal is :fox) is some(latest) { return latest.to }
+  first = morning.mystery.night.snow.steps.first_where(step => step.animal is :fox)
+  first?.from else panic("the fox of a fair night has moved")
+}
+
+// Returns this square as it really was. Only the fox's prints have headings, so that they stand
+// out.
+pub fn true_tile(morning: Walk, scene: Scene, square: Square) -> Tile {
+  for question in Question.all {
+    event = morning.mystery.event(question)
+    if event.place == square and scene.playback.has_shown(event) {
+      return badge(truth_text(question), palette.truth)
+    }
+  }
+
+  if scene.animals.last_where(step => step.to == square) is some(step) {
+    species = step.animal.species
+    return badge("{letter(species).upper_ascii()}{step.heading.arrow}", palette.of_species(species))
+  }
+
+  if mark_tile(morning, square) is some(tile) { return tile }
+  (now, background) = (scene.playback.now, palette.lit_snow)
+  top = scene.lying.readable(square, now).last() else return ground_tile(
+    scene.lying.wood.ground(square),
+    scene.lying.surface(square, now),
+    background,
+  )
+
+  if top.animal is :fox { return print_tile(top, false, background) }
+  Tile { text: "• ", style: Style { color: palette.of_species(top.animal.species), background } }
+}
+
+pub table mark_text(question: Question) -> Str {
+  :startled => "s?"
+  :sleeping => "z?"
+}
+
+pub table truth_text(question: Question) -> Str {
+  :startled => "!!"
+  :sleeping => "zZ"
+}
+
+fn mark_tile(morning: Walk, square: Square) -> Tile? {
+  question = try Question.all.first_where(asked => morning.marks.get(asked) == square)
+  badge(mark_text(question), palette.mark)
+}
+
+// It's in reverse video so that it stands out without color too.
+fn badge(text: Str, color: Color) -> Tile {
+  Tile { text, style: Style { color, background: palette.lit_snow, bold: true, reverse: true } }
 }
 
 // A print is its species' letter and its heading. A capital says that others lie under it.

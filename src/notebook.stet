@@ -2,6 +2,8 @@
 import extra/term_ui as ui
 import extra/tui { Run, Style }
 import ./close_up
+import ./map
+import ./mystery { Question }
 import ./palette
 import ./snow
 import ./steps { Step, Time }
@@ -16,6 +18,13 @@ const dim = Style { dim: true }
 
 pub fn show(morning: Walk) {
   if morning.is_kneeling { kneeling_view(morning) } else { standing_view(morning) }
+  ui.spacer()
+  for question in Question.all {
+    ui.label(
+      "{map.mark_text(question)} {question.name.pad_end(9)} {if morning.marks.has(question) { "marked" } else { "not marked" }}",
+      style: Style { dim: not morning.marks.has(question) },
+    )
+  }
 }
 
 fn standing_view(morning: Walk) {

@@ -7,6 +7,10 @@ pub type Time = Int
 pub const minute = 60
 pub const hour = 60 * minute
 
+pub fn clock(time: Time) -> Text { "{time / hour % 24}:{(time % hour / minute).zero_pad(2)}" }
+
+expect clock(7 * hour + 5 * minute + 59) == "7:05"
+
 pub table Species | walking_stride_cm: u8 {
   fox             | 44
   hare            | 56

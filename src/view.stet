@@ -1,11 +1,15 @@
 // What the screen shows, and what each key does.
 import extra/term_ui as ui
-import extra/tui { Key, Style }
+import extra/tui { Frame, Key, Style }
 import ./app { App }
 import ./grid { Heading }
 import ./map
+import ./mystery { Question }
+import ./night
 import ./notebook
-import ./steps { Time, hour, minute }
+import ./replay { Replay }
+import ./steps { Time, clock, minute }
+import ./verdicts
 
 const move_keys: List<(Key, Heading)> = [
   (:up, :north),
@@ -24,35 +28,116 @@ const move_keys: List<(Key, Heading)> = [
 
 const panel_columns = 28
 
+// How long a minute of the night takes in the replay, and how far one key winds it.
+const replay_tick = 160ms
+const wind_time = 3 * minute
+
 const bold = Style { bold: true }
 const dim = Style { dim: true }
 
+table key_for(question: Question) -> Key {
+  :startled => :char('s')
+  :sleeping => :char('z')
+}
+
 // This runs again after every key or timer, so it changes the state only inside a handler.
 pub fn show(edit app: App) {
-  walk_screen(edit app)
+  if app.replay is some(playback) {
+    replay_screen(app, playback)
+    replay_keys(edit app)
+  } else {
+    walk_screen(app)
+    walk_keys(edit app)
+  }
+
   if ui.is_pressed(:char('q')) { ui.quit() }
 }
 
-fn walk_screen(edit app: App) {
-  title_bar(app.seed, if app.walk.is_kneeling { "kneeling" } else { "walking" }, app.walk.now)
-  ui.row(height: :fill, () => {
-    ui.canvas(
-      (edit frame) => map.draw(edit frame, app.walk.at, square => map.known_tile(app.walk, square))
-    )
-    ui.column(width: :fixed(panel_columns), padding: (1, 0), () => notebook.show(app.walk))
-  })
-
-  ui.label(app.notice, style: bold)
-  ui.label(
-    "arrows move  space {if app.walk.is_kneeling { "stand" } else { "kneel" }}  q quit",
-    style: dim,
+fn walk_screen(app: App) {
+  morning = app.walk
+  title_bar(app.seed, if morning.is_kneeling { "kneeling" } else { "walking" }, morning.now)
+  map_and_panel(
+    (edit frame) => map.draw(edit frame, morning.at, square => map.known_tile(morning, square)),
+    () => notebook.show(morning),
   )
 
+  ui.label(app.notice, style: bold)
+  posture = if morning.is_kneeling { "stand" } else { "kneel" }
+  ui.label("arrows move  space {posture}  s startled  z sleeps  enter replay  q quit", style: dim)
+}
+
+fn walk_keys(edit app: App) {
   for (key, heading) in move_keys {
     if ui.is_pressed(key) { app.go(heading) }
   }
 
+  for question in Question.all {
+    if ui.is_pressed(key_for(question)) { app.mark(question) }
+  }
+
   if ui.is_pressed(:char(' ')) { app.kneel_or_stand() }
+  if ui.is_pressed(:enter) { app.hand_in() }
+}
+
+fn replay_screen(app: App, playback: Replay) {
+  morning = app.walk
+  scene = map.Scene(morning, playback)
+  title_bar(
+    app.seed,
+    if playback.is_paused { "the night, paused" } else { "the night" },
+    playback.now,
+  )
+  map_and_panel(
+    (edit frame) => map.draw(
+      edit frame,
+      scene.focus(morning),
+      square => map.true_tile(morning, scene, square),
+    ),
+    () => verdicts.show(morning, playback),
+  )
+
+  caption = if playback.latest_event(morning.mystery.night) is some(event) {
+    "{clock(event.time)}  {event.happening.caption}"
+  } else {
+    "The fox comes into the wood."
+  }
+
+  ui.label(caption, style: bold)
+  action = if playback.is_playing() { "pause" } else { "play" }
+  ui.label(
+    "space {action}  ←→ wind  s z jump to answer  enter skip  n next wood  q quit",
+    style: dim,
+  )
+}
+
+fn replay_keys(edit app: App) {
+  if app.replay is some(shown) and shown.is_playing() and ui.every("replay", replay_tick) {
+    app.control_replay((edit playback, solved) => playback.tick(solved.night))
+  }
+
+  for question in Question.all {
+    if ui.is_pressed(key_for(question)) {
+      app.control_replay((edit playback, solved) => playback.stop_at(solved.event(question)))
+    }
+  }
+
+  if ui.is_pressed(:char(' ')) {
+    app.control_replay((edit playback, _) => playback.play_or_pause())
+  }
+
+  if ui.is_pressed(:left) {
+    app.control_replay((edit playback, _) => playback.seek(playback.now - wind_time))
+  }
+
+  if ui.is_pressed(:right) {
+    app.control_replay((edit playback, _) => playback.seek(playback.now + wind_time))
+  }
+
+  if ui.is_pressed(:enter) {
+    app.control_replay((edit playback, _) => playback.seek(night.dawn))
+  }
+
+  if ui.is_pressed(:char('n')) { app.next_wood() }
 }
 
 fn title_bar(seed: u64, activity: Str, now: Time) {
@@ -64,6 +149,9 @@ fn title_bar(seed: u64, activity: Str, now: Time) {
   })
 }
 
-fn clock(time: Time) -> Text { "{time / hour % 24}:{(time % hour / minute).zero_pad(2)}" }
-
-expect clock(7 * hour + 5 * minute + 59) == "7:05"
+fn map_and_panel(draw_map: fn(edit Frame), panel: fn()) {
+  ui.row(height: :fill, () => {
+    ui.canvas(draw_map)
+    ui.column(width: :fixed(panel_columns), padding: (1, 0), panel)
+  })
+}

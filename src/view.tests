@@ -1,6 +1,8 @@
 // A Session runs the view with no terminal.
 import ./grid { Square }
 import ./routes { route }
+import ./steps { hour }
+import ./wood
 
 type Player { app: App, session: ui.Session }
 
@@ -66,4 +68,56 @@ test "kneeling lists a pile from the top down, with each print's heading and str
   expect lines[11].contains("{later.stride_cm()} cm")
   expect lines[12].contains("under: {earlier.animal.species.name} {earlier.heading.arrow}")
   expect lines[13].contains("{earlier.stride_cm()} cm")
+}
+
+fn Player.mark_rightly(edit self, question: Question) {
+  truth = copy @app.walk.mystery.night.snow.wood
+  place = @app.walk.mystery.event(question).place
+  @go_to(place.around(1).first_where(square => truth.ground(square).is_walkable) else panic("none"))
+  _ = @press(if question is :startled { "s" } else { "z" })
+}
+
+fn Player.wait(edit self, ticks: Int) -> Text {
+  for _ in 0..ticks {
+    @session.advance(replay_tick)
+    _ = @press("")
+  }
+
+  @press("")
+}
+
+test "the night stays hidden until both marks are placed" {
+  var player = Player(1)
+  expect player.press("\r").contains("First mark where the fox was startled.")
+  expect player.press("s\r").contains("First mark where it sleeps.")
+  expect player.press("lzl").contains("s?z?@")
+  expect player.press("\r").contains("the night  3:00")
+}
+
+test "a whole game: right marks, the replay to its end, and the next wood" {
+  var player = Player(2)
+  for question in Question.all { player.mark_rightly(question) }
+  opening = player.press("\r")
+  expect opening.count("Watch…") == 2 and not opening.contains("Found it!")
+
+  ending = player.wait(500)
+  expect ending.contains("the night  7:00") and ending.count("Found it!") == 2
+  expect ending.contains("You found 2 of 2") and ending.contains("curls up")
+  expect player.press("n").contains("wood 3") and player.app.walk.marks.is_empty()
+}
+
+test "wrong marks are missed, and the replay's keys can't move them" {
+  var player = Player(1)
+  expect player.press("sz\r\r").count("Missed.") == 2
+  screen = player.press("kkks")
+  expect screen.contains("The fox is startled") and screen.count("!!") == 2
+  expect player.press("z").contains("You found 0 of 2")
+  expect player.app.walk.marks.values() == [wood.gate, wood.gate]
+}
+
+test "the replay pauses and winds" {
+  var player = Player(1)
+  _ = player.press("sz\r ")
+  expect player.wait(5).contains("paused  3:00")
+  expect player.press("\x1b[C\x1b[C\x1b[D").contains("paused  3:03")
 }

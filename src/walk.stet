@@ -1,7 +1,7 @@
 // The tracker's morning: where she is, what she has seen and noted, and where she has put her
 // marks.
 import ./grid { Heading, Square }
-import ./mystery { Mystery, Question }
+import ./mystery { Mystery, Question, Verdict }
 import ./night { dawn }
 import ./snow { Clarity, Snow }
 import ./steps { Step, Time }
@@ -71,6 +71,14 @@ pub fn Walk.mark(edit self, question: Question) {
 
 pub fn Walk.unmarked(self) -> Question? {
   Question.all.first_where(question => not @marks.has(question))
+}
+
+pub fn Walk.mark_for(self, question: Question) -> Square {
+  @marks.get(question) else panic("marks are judged only once both are placed")
+}
+
+pub fn Walk.verdict(self, question: Question) -> Verdict {
+  @mystery.judge(question, @mark_for(question))
 }
 
 pub fn Walk.has_seen(self, square: Square) -> Bool { @seen.has(square) }

@@ -1,0 +1,59 @@
+// The panel beside the map during the replay. Each answer appears as the replay reaches it.
+import extra/term_ui as ui
+import extra/tui { Style }
+import ./map
+import ./mystery { Question, Verdict }
+import ./night
+import ./replay { Replay }
+import ./steps { clock, minute }
+import ./walk { Walk }
+
+const dim = Style { dim: true }
+
+pub fn show(morning: Walk, playback: Replay) {
+  ui.column(gap: 1, () => {
+    for question in Question.all { ui.column(() => answer(morning, playback, question)) }
+    if Question.all.all(question => playback.has_shown(morning.mystery.event(question))) {
+      summary(morning)
+    }
+  })
+}
+
+fn answer(morning: Walk, playback: Replay, question: Question) {
+  ui.label(question.text, style: Style { bold: true })
+  ui.label("{map.mark_text(question)} your mark  {map.truth_text(question)} the truth", style: dim)
+  event = morning.mystery.event(question)
+  if not playback.has_shown(event) { return ui.text("Watch…\n ", style: dim) }
+
+  verdict = morning.verdict(question)
+  ui.label(headline(verdict), style: Style { color: color_of(verdict), bold: true })
+  ui.label(
+    "{morning.mark_for(question).distance(event.place).with_noun("square", "squares")} off, at {clock(event.time)}"
+  )
+}
+
+fn summary(morning: Walk) {
+  found = Question.all.count(question => morning.verdict(question) is :found)
+  minutes = (morning.now - night.dawn) / minute
+  ui.text(
+    "You found {found} of {Question.all.size} in {minutes.with_noun("minute", "minutes")}. {praise(found)}"
+  )
+}
+
+table headline(verdict: Verdict) -> Str {
+  :found  => "Found it!"
+  :close  => "Close."
+  :missed => "Missed."
+}
+
+table color_of(verdict: Verdict) -> tui.Color {
+  :found  => :green
+  :close  => :yellow
+  :missed => :red
+}
+
+table praise(found: Int) -> Str {
+  0    => "The snow kept its secrets."
+  1    => "You read half the story."
+  else => "You can read the snow."
+}
