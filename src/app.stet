@@ -9,6 +9,7 @@ pub type App {
   pub readonly walk: Walk,
   // It's none until she hands in her marks.
   pub readonly replay: Replay? = none,
+  pub is_guide_open: Bool = true,
   // What came of her last action, if there's anything to say.
   pub readonly notice: Text = "",
 }
@@ -52,7 +53,10 @@ pub fn App.control_replay(edit self, control: fn(edit Replay, Mystery)) {
   if edit @replay is some(playback) { control(edit playback, @walk.mystery) }
 }
 
-pub fn App.next_wood(edit self) { self = App(@seed +% 1) }
+pub fn App.next_wood(edit self) {
+  self = App(@seed +% 1)
+  @is_guide_open = false
+}
 
 fn obstacle(morning: Walk, heading: Heading) -> Text {
   square = morning.at.moved(heading) else return "The wood ends here."

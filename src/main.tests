@@ -13,10 +13,10 @@ with Env = FakeEnv.new(),
 test "q quits, and the terminal is put back" {
   // If the q were lost, the program would rightly keep running.
   run_as_written()
-  Stdin.after(1s, " ")
+  Stdin.after(1s, "\r")
   Stdin.after(2s, "q")
   expect main() == 0 and Terminal.mode is :normal
-  expect Stdout.out.contains("Reading the Snow")
+  expect Stdout.out.contains("walking")
 }
 
 test "Ctrl-C isn't a success" {
@@ -40,7 +40,8 @@ test "it says so if there's no terminal" {
 test "a wood can be chosen by its number" {
   run_as_written()
   Env.arguments = ["18446744073709551615"]
-  Stdin.after(1s, "q")
+  Stdin.after(1s, "\r")
+  Stdin.after(2s, "q")
   expect main() == 0 and Stdout.out.contains("18446744073709551615")
 }
 

@@ -4,15 +4,24 @@ import extra/tui { Run, Style }
 import ./close_up
 import ./map
 import ./mystery { Question }
+import ./night
 import ./palette
 import ./snow
-import ./steps { Step, Time }
+import ./steps { Step, Time, clock }
 import ./walk { Walk }
 
 const picture_rows = 9
 
 // One mark on the ruler under a print.
 const ruler_cm = 14
+
+const legend = [
+  "•  a dent, not yet read",
+  "f→ fox  h→ hare  d→ deer",
+  "F→ lies over other prints",
+  "## brambles   ~ ice",
+  "▟▙ pine      ▐▌ birch",
+]
 
 const dim = Style { dim: true }
 
@@ -28,14 +37,31 @@ pub fn show(morning: Walk) {
 }
 
 fn standing_view(morning: Walk) {
-  ui.text(
-    if morning.surface(morning.at) is :filled {
-      "Smooth snow underfoot. Find a line of dents, and kneel on it."
-    } else {
-      "Something has stepped here. Kneel to read it."
-    }
-  )
+  ui.column(gap: 1, () => {
+    is_bare = morning.surface(morning.at) is :filled
+    ui.text(
+      if is_bare {
+        "No print underfoot. Find a line of dents, and kneel."
+      } else {
+        "Something has stepped here. Kneel to read it."
+      }
+    )
+    ui.column(() => {
+      for line in legend { ui.label(line, style: dim) }
+    })
+
+    ui.text(snowfall(morning.now))
+  })
 }
+
+fn snowfall(now: Time) -> Text {
+  oldest = now - snow.readable_time
+  if oldest >= night.dawn { return "No print can be read now. Go by your notes." }
+  "It's snowing. Prints from before {clock(oldest)} are past reading."
+}
+
+expect snowfall(night.dawn).contains("before 3:30")
+expect snowfall(night.dawn + snow.readable_time).starts_with("No print")
 
 fn kneeling_view(morning: Walk) {
   pile = morning.prints_here()

@@ -15,12 +15,15 @@ pub table Clarity | is_readable: Bool | detail: u8 {
   filled          | false             | 0
 }
 
+// A print can be read until it's this old.
+pub const readable_time = 210 * minute
+
 // Flakes fall at one steady rate, through the night and through the walk.
 pub fn clarity(step: Step, now: Time) -> Clarity {
   age = now - step.time
   if age < 80 * minute { return :crisp }
   if age < 150 * minute { return :softened }
-  if age < 210 * minute { return :blurred }
+  if age < readable_time { return :blurred }
   if age < 250 * minute { :dent } else { :filled }
 }
 

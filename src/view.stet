@@ -3,6 +3,7 @@ import extra/term_ui as ui
 import extra/tui { Frame, Key, Style }
 import ./app { App }
 import ./grid { Heading }
+import ./guide
 import ./map
 import ./mystery { Question }
 import ./night
@@ -42,7 +43,9 @@ table key_for(question: Question) -> Key {
 
 // This runs again after every key or timer, so it changes the state only inside a handler.
 pub fn show(edit app: App) {
-  if app.replay is some(playback) {
+  if app.is_guide_open {
+    guide_screen(edit app)
+  } else if app.replay is some(playback) {
     replay_screen(app, playback)
     replay_keys(edit app)
   } else {
@@ -50,7 +53,16 @@ pub fn show(edit app: App) {
     walk_keys(edit app)
   }
 
+  if ui.is_pressed(:char('?')) { app.is_guide_open = not app.is_guide_open }
   if ui.is_pressed(:char('q')) { ui.quit() }
+}
+
+fn guide_screen(edit app: App) {
+  guide.show()
+  ui.label(" enter go to the wood  ? this guide  q quit", style: dim)
+  for key in [Key.enter, Key.escape, Key.char(' ')] {
+    if ui.is_pressed(key) { app.is_guide_open = false }
+  }
 }
 
 fn walk_screen(app: App) {
@@ -63,7 +75,10 @@ fn walk_screen(app: App) {
 
   ui.label(app.notice, style: bold)
   posture = if morning.is_kneeling { "stand" } else { "kneel" }
-  ui.label("arrows move  space {posture}  s startled  z sleeps  enter replay  q quit", style: dim)
+  ui.label(
+    "arrows move  space {posture}  s startled  z sleeps  enter replay  ? guide  q quit",
+    style: dim,
+  )
 }
 
 fn walk_keys(edit app: App) {

@@ -6,8 +6,12 @@ import ./wood
 
 type Player { app: App, session: ui.Session }
 
+// Starts a game, and closes the guide.
 fn Player.new(seed: u64, size: (Int, Int) = (80, 24)) -> Player {
-  Player { app: App(seed), session: ui.Session.new(size) }
+  var player = Player { app: App(seed), session: ui.Session.new(size) }
+  expect player.press("").contains("Last night a fox")
+  _ = player.press("\r")
+  player
 }
 
 // Types these keys, and returns the text on the screen.
@@ -120,4 +124,12 @@ test "the replay pauses and winds" {
   _ = player.press("sz\r ")
   expect player.wait(5).contains("paused  3:00")
   expect player.press("\x1b[C\x1b[C\x1b[D").contains("paused  3:03")
+}
+
+test "the whole guide fits on the screen, and no key acts on the wood behind it" {
+  var player = Player(1)
+  screen = player.press("?ksz")
+  expect screen.contains("22 cm    44 cm   132 cm") and screen.contains("watch the true night")
+  expect player.press("?").contains("walking  7:00")
+  expect player.app.walk.at == wood.gate and player.app.walk.marks.is_empty()
 }

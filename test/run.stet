@@ -1,6 +1,4 @@
 // Types into the built program, PROGRAM, on a terminal of its own, and checks what it draws.
-//
-// Keep this to starting, a key or two and quitting. Test whole screens with a ui.Session.
 import exec
 import net
 import settings
@@ -28,9 +26,15 @@ fn main() {
   :started(child) = exec.start("{program} 1", options) else panic("it didn't start")
   terminal = Exec.stream(child, :input) else panic("it has no terminal")
   var screen = tui.Pane.new(80, 24, 0)
+  wait_for(terminal, edit screen, "Last night a fox")
+  terminal.add("\r".bytes)
   wait_for(terminal, edit screen, "wood 1")
   terminal.add(" ".bytes)
   wait_for(terminal, edit screen, "kneeling")
+  terminal.add("sz\r".bytes)
+  wait_for(terminal, edit screen, "the night  3:0")
+  terminal.add("\r".bytes)
+  wait_for(terminal, edit screen, "You found 0 of 2")
   terminal.add("q".bytes)
 
   // Read to the end, since it can't end while the terminal's buffer is full.
