@@ -1,4 +1,5 @@
 // Draws the wood from above. Each square is two columns wide, which makes it look square.
+import random
 import extra/tui { Color, Frame, Style }
 import ./grid { Square }
 import ./mystery { Question }
@@ -10,6 +11,12 @@ import ./walk { Walk }
 import ./wood { Ground }
 
 pub data Tile { text: Text, style: Style }
+
+const unseen = "░░"
+const bare = "  "
+
+// The share of squares that have a flake over them at any moment.
+const flake_density = 0.02
 
 // Draws as much of the wood as fits, with `focus` as near the middle as the edges allow.
 pub fn draw(edit frame: Frame, focus: Square, tile_of: fn(Square) -> Tile) {
@@ -46,13 +53,21 @@ pub fn known_tile(morning: Walk, square: Square) -> Tile {
 
   if mark_tile(morning, square) is some(tile) { return tile }
   if not morning.has_seen(square) {
-    return Tile { text: "░░", style: Style { color: palette.mist, background: palette.dusk } }
+    return Tile { text: unseen, style: Style { color: palette.mist, background: palette.dusk } }
   }
 
   background = if morning.can_see(square) { palette.lit_snow } else { palette.shaded_snow }
   notes = morning.noted(square)
   if notes.last() is some(top) { return print_tile(top, notes.size > 1, background) }
   ground_tile(morning.mystery.night.snow.wood.ground(square), morning.surface(square), background)
+}
+
+// Adds any flake that's passing this square. Each beat they fall a row, and every other beat the
+// wind moves them east. They pass behind anything that she might want to look at.
+pub fn with_flake(take tile: Tile, square: Square, beat: Int) -> Tile {
+  var rng = random.stream(square.x - beat / 2, square.y - beat)
+  if not (tile.text == unseen or tile.text == bare) or not rng.chance(flake_density) { return tile }
+  Tile { text: "* ", style: Style { ..tile.style, color: palette.flake } }
 }
 
 // The night as far as the replay has shown it.
@@ -67,9 +82,16 @@ pub fn Scene.new(morning: Walk, playback: Replay) -> Scene {
   }
 }
 
-// The view follows the fox, from where it's about to come into the wood.
+// The view follows the fox, from where it's about to come into the wood. It aims at the middle of
+// the last few steps, so that it doesn't jerk at each bound.
 pub fn Scene.focus(self, morning: Walk) -> Square {
-  if @animals.first_where(step => step.animal is :fox) is some(latest) { return latest.to }
+  trail = @lying.steps.filter(step => step.animal is :fox)
+  recent = trail.last_items(4)
+  if not recent.is_empty() {
+    (x, y) = (recent.sum(step => Int(step.to.x)), recent.sum(step => Int(step.to.y)))
+    return Square { x: x / recent.size, y: y / recent.size }
+  }
+
   first = morning.mystery.night.snow.steps.first_where(step => step.animal is :fox)
   first?.from else panic("the fox of a fair night has moved")
 }
@@ -154,5 +176,5 @@ table dent(surface: Clarity) -> (Str, Color) {
   :crisp or :softened => ("• ", palette.deep_dent)
   :blurred            => ("• ", palette.shallow_dent)
   :dent               => ("· ", palette.shallow_dent)
-  :filled             => ("  ", palette.shallow_dent)
+  :filled             => (bare, palette.shallow_dent)
 }

@@ -3,7 +3,8 @@ import extra/tui { Color }
 import ./steps { Species }
 
 pub const lit_snow = Color.rgb(238, 243, 250)
-pub const shaded_snow = Color.rgb(196, 207, 226)
+pub const shaded_snow = Color.rgb(203, 208, 219)
+pub const flake = Color.rgb(255, 255, 255)
 pub const ice = Color.rgb(160, 203, 232)
 pub const ripple = Color.rgb(110, 160, 205)
 pub const dusk = Color.rgb(26, 33, 58)

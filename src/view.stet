@@ -33,6 +33,9 @@ const panel_columns = 28
 const replay_tick = 160ms
 const wind_time = 3 * minute
 
+// Flakes drift down the screen all the time, but only her own actions move the clock.
+const flake_beat = 450ms
+
 const bold = Style { bold: true }
 const dim = Style { dim: true }
 
@@ -67,9 +70,13 @@ fn guide_screen(edit app: App) {
 
 fn walk_screen(app: App) {
   morning = app.walk
+  _ = ui.every("flakes", flake_beat)
+  beat = ui.elapsed().ms() / flake_beat.ms()
   title_bar(app.seed, if morning.is_kneeling { "kneeling" } else { "walking" }, morning.now)
   map_and_panel(
-    (edit frame) => map.draw(edit frame, morning.at, square => map.known_tile(morning, square)),
+    (edit frame) => map.draw(edit frame, morning.at, square => {
+      map.with_flake(map.known_tile(morning, square), square, beat)
+    }),
     () => notebook.show(morning),
   )
 

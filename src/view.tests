@@ -133,3 +133,43 @@ test "the whole guide fits on the screen, and no key acts on the wood behind it"
   expect player.press("?").contains("walking  7:00")
   expect player.app.walk.at == wood.gate and player.app.walk.marks.is_empty()
 }
+
+test "flakes drift by while she thinks, but hide no print and cost her no time" {
+  var player = Player(1)
+  before = player.press("kkkk")
+  after = player.wait(20)
+  expect before.contains("*") and after != before
+  expect after.count("•") == before.count("•") and player.app.walk.now == 7 * hour + 24
+}
+
+test "the replay keeps the fox in view" (seed: u64) {
+  app = App(seed)
+  var playback = Replay()
+  while playback.is_playing() {
+    playback.seek(playback.now + minute)
+    scene = map.Scene(app.walk, playback)
+    fox = replay.latest_step(scene.lying, :fox) else panic("it sets out at once")
+    expect scene.focus(app.walk).distance(fox.to) <= 5
+  }
+}
+
+type Extent = Int where 0 <= it <= 130
+
+test "any keys, at any size of screen, can be followed by quitting" (
+  seed: u64,
+  columns: Extent,
+  rows: Extent,
+  choices: List<u8>,
+) {
+  var player = Player { app: App(seed), session: ui.Session.new((columns, rows)) }
+  _ = player.press(if seed % 2 == 0 { "\r" } else { "\rsz\r" })
+  for choice in choices.first_items(30) {
+    events = player.session.active_events().filter(event => event is not :key(:char('q'), _))
+    player.session.send_event(events[choice % events.size])
+    _ = player.wait(1)
+  }
+
+  expect not player.session.has_quit()
+  _ = player.press("q")
+  expect player.session.has_quit()
+}
