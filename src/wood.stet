@@ -4,6 +4,9 @@ import ./grid { Square }
 
 // Each try plants a thicket if there's room, which comes to about a dozen.
 const thicket_tries = 80
+
+// Each hare and the fox needs one to itself. While there are fewer, there's always room for more.
+const min_thickets = 6
 const thicket_spacing = 7
 const tree_tries = 170
 
@@ -29,9 +32,12 @@ pub type Wood {
 pub fn Wood.bare() -> Wood { Wood { features: Map(), thickets: [] } }
 
 pub fn Wood.grow(edit rng: Rng) -> Wood {
+  claim result.thickets.size >= min_thickets
+
   var wood = Wood.bare()
   wood.freeze_brook(edit rng)
   for _ in 0..thicket_tries { wood.try_thicket(random_square(edit rng)) }
+  while wood.thickets.size < min_thickets { wood.try_thicket(random_square(edit rng)) }
   for _ in 0..tree_tries {
     wood.try_tree(random_square(edit rng), if rng.chance(0.6) { :pine } else { :birch })
   }
