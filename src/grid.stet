@@ -10,15 +10,15 @@ pub type Row = Int where 0 <= it < height
 pub data Square { x: Column, y: Row }
 
 // The cases go clockwise, which `turned` and `turns_to` rely on.
-pub table Heading | dx: Int | dy: Int | arrow: Str | title: Str {
-  north           | 0       | -1      | "↑"        | "north"
-  north_east      | 1       | -1      | "↗"        | "north-east"
-  east            | 1       | 0       | "→"        | "east"
-  south_east      | 1       | 1       | "↘"        | "south-east"
-  south           | 0       | 1       | "↓"        | "south"
-  south_west      | -1      | 1       | "↙"        | "south-west"
-  west            | -1      | 0       | "←"        | "west"
-  north_west      | -1      | -1      | "↖"        | "north-west"
+pub table Heading | dx: Int | dy: Int | arrow: Str {
+  north           | 0       | -1      | "↑"
+  north_east      | 1       | -1      | "↗"
+  east            | 1       | 0       | "→"
+  south_east      | 1       | 1       | "↘"
+  south           | 0       | 1       | "↓"
+  south_west      | -1      | 1       | "↙"
+  west            | -1      | 0       | "←"
+  north_west      | -1      | -1      | "↖"
 }
 
 // Turns clockwise by this many eighths of a circle.

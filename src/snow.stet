@@ -100,6 +100,9 @@ pub fn Snow.surface(self, square: Square, now: Time) -> Clarity {
     any step in @steps { step.to == square }
   }
 
+  // She can see a dent wherever there's a print to read.
+  claim if not @readable(square, now).is_empty() { result.is_readable }
+
   pile = @piles.get(square) else return :filled
   if pile.last() is some(top) { clarity(top, now) } else { :filled }
 }
