@@ -10,3 +10,14 @@
 4. A longer stride means running: an animal's running stride is always longer than its walking stride.
 5. Falling snow only takes evidence away. A print that has filled never comes back.
 6. The replay is the night that left the prints, and my marks are judged against that night.
+
+## Other rules
+- The night runs from 3:00 to 7:00, when the walk begins. The fox is startled once, by the deer or by snow falling from a pine, and never catches a hare.
+- A print can be read for three and a half hours. It's then a dent for 40 minutes, and then gone.
+- Only the top three prints on a square can be read.
+- Ice and brambles take no prints, and the tracker leaves none. She can't enter a thicket or a tree's square.
+- Time passes only when she acts: 6 seconds to walk a square, and 30 to kneel or to crawl one. The walk has no time limit.
+- She sees six squares around her. Kneeling notes the prints on her square and the eight around it, and her notes stay on the map after the prints have filled.
+- A mark is found within 2 squares of the truth, close within 5, and otherwise missed. A diagonal counts as one square.
+- Marks can be moved until they're handed in, and both are needed for that.
+- The next wood is the one with the next number. Nothing is saved.
