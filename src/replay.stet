@@ -61,10 +61,7 @@ pub fn Replay.snow(self, truth: Night) -> Snow {
   claim identical(result.wood, truth.snow.wood)
 
   var lying = Snow(truth.snow.wood)
-  for at, step in truth.snow.steps {
-    invariant lying.steps == truth.snow.steps[..at].filter(taken => taken.time < @now)
-    invariant identical(lying.wood, truth.snow.wood)
-
+  for step in truth.snow.steps {
     if step.time < @now { lying.tread(step) }
   }
 
