@@ -48,6 +48,11 @@ pub fn Square.moved(self, heading: Heading, squares: Int = 1) -> Square? {
   square_at(@x + heading.dx * squares, @y + heading.dy * squares)
 }
 
+// Whether two squares are at most this far apart, both across and down.
+pub spec fn is_within(one: Square, other: Square, squares: Int) -> Bool {
+  (one.x - other.x).abs() <= squares and (one.y - other.y).abs() <= squares
+}
+
 // The number of moves between two squares, where a diagonal move counts as one.
 pub fn Square.distance(self, other: Square) -> Int {
   max((@x - other.x).abs(), (@y - other.y).abs())
@@ -60,9 +65,20 @@ pub fn Square.straight_distance(self, other: Square) -> F64 {
 
 // Returns the squares of the wood that are at most `reach` moves away, including this one.
 pub fn Square.around(self, reach: Int) -> List<Square> {
+  claim every other: Square { result.has(other) == is_within(self, other, reach) }
+
   var squares = List<Square>()
   for y in @y - reach..=@y + reach {
+    invariant every other: Square {
+      squares.has(other) == (is_within(self, other, reach) and other.y < y)
+    }
+
     for x in @x - reach..=@x + reach {
+      invariant every other: Square {
+        squares.has(other)
+          == (is_within(self, other, reach) and (other.y < y or (other.y == y and other.x < x)))
+      }
+
       if square_at(x, y) is some(square) { squares.push(square) }
     }
   }

@@ -27,15 +27,36 @@ pub type Walk {
   notes: Map<Square, List<Step>> = Map(),
 }
   claim every square, pile in @notes { is_true_note(@mystery.night.snow, square, pile) }
+  claim every method { notes_follow(old @notes, self) }
 
 // A note holds only steps that were really taken onto its square, with later ones over earlier.
 spec fn is_true_note(truth: Snow, square: Square, pile: [Step]) -> Bool {
   snow.is_in_order(pile) and every step in pile { truth.steps.has(step) and step.to == square }
 }
 
+// A note never changes. A new one is made from her knees, of her square or one next to it, and
+// holds exactly the prints that can be read there at that moment.
+spec fn notes_follow(before: Map<Square, List<Step>>, after: Walk) -> Bool {
+  every square: Square {
+    after.notes.get(square) == before.get(square)
+      or (not before.has(square)
+        and after.is_kneeling
+        and grid.is_within(after.at, square, 1)
+        and after.notes.get(square) == after.mystery.night.snow.readable(square, after.now))
+  }
+}
+
+// While she kneels, none of those nine squares is left without a note.
+spec fn has_noted_around(walk: Walk) -> Bool {
+  every square: Square {
+    if walk.is_kneeling and grid.is_within(walk.at, square, 1) { walk.notes.has(square) }
+  }
+}
+
 pub fn Walk.new(take mystery: Mystery) -> Walk {
   // The walk begins at the very time for which the questions were found fair.
   claim result.now == dawn
+  claim not result.is_kneeling and every square: Square { not result.notes.has(square) }
 
   var walk = Walk { mystery: Frozen.of(mystery) }
   walk.look()
@@ -45,6 +66,7 @@ pub fn Walk.new(take mystery: Mystery) -> Walk {
 // Walks or crawls one square. Returns false if something's in the way, which takes no time.
 pub fn Walk.go(edit self, heading: Heading) -> Bool {
   claim identical(@mystery, old @mystery) and @now >= old @now
+  claim if result { has_noted_around(self) }
 
   next = @at.moved(heading) else return false
   if not @mystery.night.snow.wood.ground(next).is_walkable { return false }
@@ -56,6 +78,7 @@ pub fn Walk.go(edit self, heading: Heading) -> Bool {
 
 pub fn Walk.kneel_or_stand(edit self) {
   claim identical(@mystery, old @mystery) and @now >= old @now
+  claim has_noted_around(self)
 
   @is_kneeling = not @is_kneeling
   if @is_kneeling { @now += kneel_time }
@@ -90,6 +113,7 @@ pub fn Walk.can_see(self, square: Square) -> Bool {
 // Returns what her notebook has for this square, from the bottom up.
 pub fn Walk.noted(self, square: Square) -> List<Step> {
   claim is_true_note(@mystery.night.snow, square, result)
+  claim if @notes.get(square) is some(pile) { result == pile } else { result.is_empty() }
 
   @notes.get(square) else []
 }
@@ -97,6 +121,7 @@ pub fn Walk.noted(self, square: Square) -> List<Step> {
 // Returns the prints that can still be read where she is, from the bottom up.
 pub fn Walk.prints_here(self) -> List<Step> {
   claim is_true_note(@mystery.night.snow, @at, result)
+  claim every step in result { snow.clarity(step, @now).is_readable }
 
   @mystery.night.snow.readable(@at, @now)
 }
@@ -104,14 +129,19 @@ pub fn Walk.prints_here(self) -> List<Step> {
 pub fn Walk.surface(self, square: Square) -> Clarity { @mystery.night.snow.surface(square, @now) }
 
 fn Walk.look(edit self) {
-  claim identical(@mystery, old @mystery) and @now == old @now
+  claim identical(self, Walk { ..old self, seen: @seen, notes: @notes })
+  claim has_noted_around(self)
 
   for square in @at.around(sight) {
     if @can_see(square) { @seen.add(square) }
   }
 
   if not @is_kneeling { return }
-  for square in @at.around(reach) {
+  nearby = @at.around(reach)
+  for index, square in nearby {
+    invariant notes_follow(old @notes, self)
+    invariant every done in nearby[..index] { @notes.has(done) }
+
     // A second reading could only show less than the first.
     if not @notes.has(square) { @notes[square] = @mystery.night.snow.readable(square, @now) }
   }

@@ -1,5 +1,6 @@
+import ./plain
 import ./routes { route }
-import ./steps { hour }
+import ./steps { hour, minute }
 
 fn Walk.go_to(edit self, target: Square) {
   for heading in route(@mystery.night.snow.wood, @at, target) { expect @go(heading) }
@@ -42,6 +43,54 @@ test "she notes a print only by kneeling, and keeps the note after the snow has 
   while walk.now < dawn + 5 * hour { walk.kneel_or_stand() }
   expect walk.prints_here().is_empty() and walk.surface(place) is :filled
   expect walk.noted(place) == prints
+}
+
+test "a print that filled before she first knelt by it is never noted" {
+  var walk = at_fresh_print()
+  expect not walk.prints_here().is_empty()
+  walk.now += 4 * hour
+  walk.kneel_or_stand()
+  expect walk.at.around(1).all(square => walk.noted(square).is_empty())
+}
+
+test "kneeling notes her square and the eight around it, and no more" {
+  var walk = Walk(Mystery.generate(1))
+  walk.go_to(Square { x: 12, y: 28 })
+  walk.kneel_or_stand()
+  expect walk.notes.size == 9
+  expect walk.notes.all((square, _) => 11 <= square.x <= 13 and 27 <= square.y <= 29)
+}
+
+type Delay = Int where 0 <= it <= 4 * hour
+type Move = go(Heading) | kneel_or_stand | dawdle(minutes: u8)
+
+test "her notes are what could be read when she first knelt by each square" (
+  seed: u64,
+  first_print: u8,
+  delay: Delay,
+  moves: List<Move>,
+) {
+  var walk = Walk(Mystery.generate(seed)), model = Map<Square, List<Step>>()
+  truth = copy walk.mystery.night
+  prints = truth.snow.steps.filter(step => truth.snow.wood.ground(step.to) is :snow)
+  walk.go_to(prints[first_print % prints.size].to)
+  walk.now += delay
+  for move in [Move.kneel_or_stand] + moves {
+    match move {
+      :go(heading) => _ = walk.go(heading)
+      :kneel_or_stand => walk.kneel_or_stand()
+      :dawdle(minutes) => walk.now += Int(minutes) * minute
+    }
+
+    for square in [walk.at] + Heading.all.filter_map(heading => walk.at.moved(heading)) {
+      if walk.is_kneeling and not model.has(square) {
+        model[square] = plain.readable(truth, square, walk.now)
+      }
+    }
+
+    expect walk.notes == model
+    expect walk.prints_here() == plain.readable(truth, walk.at, walk.now)
+  }
 }
 
 test "a mark can be moved, and both are needed" {
