@@ -20,6 +20,10 @@ pub const readable_time = 210 * minute
 
 // Flakes fall at one steady rate, through the night and through the walk.
 pub fn clarity(step: Step, now: Time) -> Clarity {
+  // A print can be read for three and a half hours. It's then a dent for 40 minutes, and then gone.
+  claim result.is_readable == (now - step.time < 3 * 3600 + 1800)
+  claim (result is :filled) == (now - step.time >= 4 * 3600 + 600)
+
   age = now - step.time
   if age < 80 * minute { return :crisp }
   if age < 150 * minute { return :softened }
@@ -79,13 +83,11 @@ pub fn Snow.readable(self, square: Square, now: Time) -> List<Step> {
 
   // Later prints lie over earlier ones.
   claim is_in_order(result)
-  claim result.size <= max_layers
+  claim result.size <= 3
 
   // No print is held back, unless it's trampled or too full of snow.
   claim if @wood.ground(square).takes_prints {
-    result == landed_on(@steps, square)
-      .last_items(max_layers)
-      .filter(step => clarity(step, now).is_readable)
+    result == landed_on(@steps, square).last_items(3).filter(step => clarity(step, now).is_readable)
   } else {
     result.is_empty()
   }
@@ -100,6 +102,12 @@ pub fn Snow.surface(self, square: Square, now: Time) -> Clarity {
     any step in @steps { step.to == square }
   }
 
+  claim if @wood.ground(square).takes_prints and landed_on(@steps, square).last() is some(latest) {
+    result == clarity(latest, now)
+  } else {
+    result is :filled
+  }
+
   // She can see a dent wherever there's a print to read.
   claim if not @readable(square, now).is_empty() { result.is_readable }
 
@@ -112,6 +120,15 @@ pub proof fn prints_never_return(snow: Snow, square: Square, earlier: Time, late
   require earlier <= later
   claim every step in snow.readable(square, later) { snow.readable(square, earlier).has(step) }
   claim snow.surface(square, later).detail <= snow.surface(square, earlier).detail
+}
+
+// The print that's read as the top one is the last that any animal made on that square.
+pub proof fn top_print_is_the_latest(snow: Snow, square: Square, now: Time) {
+  claim if snow.readable(square, now).last() is some(top) {
+    every step in snow.steps {
+      if step.to == square { step.time <= top.time }
+    }
+  }
 }
 
 // A print never fills before an older one, which would leave the older one looking like the top.

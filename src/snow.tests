@@ -32,6 +32,8 @@ test "a print softens, becomes a dent that can't be read, and fills" {
   expect looks == [:crisp, :softened, :blurred, :dent, :filled]
   expect snow.readable(here, 210 * minute - 1).size == 1
   expect snow.readable(here, 210 * minute).is_empty()
+  last_looks = [80, 150, 210, 250].map(minutes => snow.surface(here, minutes * minute - 1))
+  expect last_looks == [:crisp, :softened, :blurred, :dent]
 }
 
 test "ice and brambles take no prints, though the step is remembered" {

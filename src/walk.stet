@@ -29,6 +29,9 @@ pub type Walk {
   claim every square, pile in @notes { is_true_note(@mystery.night.snow, square, pile) }
   claim every method { notes_follow(old @notes, self) }
 
+  // Whatever she does, the night stays as it was, and the clock never goes back to unfill a print.
+  claim every method { identical(@mystery, old @mystery) and @now >= old @now }
+
 // A note holds only steps that were really taken onto its square, with later ones over earlier.
 spec fn is_true_note(truth: Snow, square: Square, pile: [Step]) -> Bool {
   snow.is_in_order(pile) and every step in pile { truth.steps.has(step) and step.to == square }
@@ -56,6 +59,7 @@ spec fn has_noted_around(walk: Walk) -> Bool {
 pub fn Walk.new(take mystery: Mystery) -> Walk {
   // The walk begins at the very time for which the questions were found fair.
   claim result.now == dawn
+  claim result.at == wood.gate and result.marks.is_empty()
   claim not result.is_kneeling and every square: Square { not result.notes.has(square) }
 
   var walk = Walk { mystery: Frozen.of(mystery) }
@@ -65,8 +69,19 @@ pub fn Walk.new(take mystery: Mystery) -> Walk {
 
 // Walks or crawls one square. Returns false if something's in the way, which takes no time.
 pub fn Walk.go(edit self, heading: Heading) -> Bool {
-  claim identical(@mystery, old @mystery) and @now >= old @now
-  claim if result { has_noted_around(self) }
+  claim result
+    == ((old @at).moved(heading) is some(ahead)
+      and @mystery.night.snow.wood.ground(ahead) is :snow | :ice)
+
+  claim if result {
+    (old @at).moved(heading) == @at
+      and @now == old @now + (if @is_kneeling { 30 } else { 6 })
+      and has_noted_around(self)
+  } else {
+    identical(self, old self)
+  }
+
+  claim @is_kneeling == old @is_kneeling and identical(@marks, old @marks)
 
   next = @at.moved(heading) else return false
   if not @mystery.night.snow.wood.ground(next).is_walkable { return false }
@@ -77,8 +92,9 @@ pub fn Walk.go(edit self, heading: Heading) -> Bool {
 }
 
 pub fn Walk.kneel_or_stand(edit self) {
-  claim identical(@mystery, old @mystery) and @now >= old @now
+  claim @is_kneeling != old @is_kneeling and @now == old @now + (if @is_kneeling { 30 } else { 0 })
   claim has_noted_around(self)
+  claim @at == old @at and identical(@marks, old @marks)
 
   @is_kneeling = not @is_kneeling
   if @is_kneeling { @now += kneel_time }
@@ -87,7 +103,12 @@ pub fn Walk.kneel_or_stand(edit self) {
 
 // Puts this question's mark where she is, moving it if it was elsewhere.
 pub fn Walk.mark(edit self, question: Question) {
-  claim identical(@mystery, old @mystery) and @now == old @now
+  claim @marks.get(question) == @at
+  claim every other: Question {
+    other == question or @marks.get(other) == (old @marks).get(other)
+  }
+
+  claim identical(self, Walk { ..old self, marks: @marks })
 
   @marks[question] = @at
 }
