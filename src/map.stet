@@ -6,7 +6,7 @@ import ./mystery { Question }
 import ./palette
 import ./replay { Replay }
 import ./snow { Clarity, Snow }
-import ./steps { Animal, Species, Step }
+import ./steps { Animal, Species, Step, Time }
 import ./walk { Walk }
 import ./wood { Ground }
 
@@ -42,8 +42,38 @@ expect first_shown(0, 20, 30) == 0
 
 expect first_shown(29, 40, 30) == -5
 
+spec fn is_marked(morning: Walk, square: Square) -> Bool {
+  morning.marks.get(:startled) == square or morning.marks.get(:sleeping) == square
+}
+
+spec fn is_latest(step: Step, others: [Step]) -> Bool {
+  every other in others { other.time <= step.time }
+}
+
+spec fn shows_print(tile: Tile, step: Step, covers_others: Bool) -> Bool {
+  tile == print_tile(step, covers_others, tile.style.background)
+}
+
+spec fn shows_ground(tile: Tile, lying: Snow, square: Square, now: Time) -> Bool {
+  tile == ground_tile(lying.wood.ground(square), lying.surface(square, now), tile.style.background)
+}
+
 // Returns this square as the tracker knows it.
 pub fn known_tile(morning: Walk, square: Square) -> Tile {
+  // Unless she or a mark is on it, a square shows the latest print that she noted there. With no
+  // note it shows just the ground, and any dent as it is now.
+  spec truth = morning.mystery.night.snow
+  spec noted = morning.noted(square)
+  claim if square != morning.at and not is_marked(morning, square) and morning.has_seen(square) {
+    if noted.is_empty() {
+      shows_ground(result, truth, square, morning.now)
+    } else {
+      any step in noted {
+        is_latest(step, noted) and shows_print(result, step, noted.size > 1)
+      }
+    }
+  }
+
   if square == morning.at {
     return Tile {
       text: "@ ",

@@ -16,3 +16,23 @@ fn prints_made(truth: Night, square: Square, now: Time) -> List<Step> {
 pub fn readable(truth: Night, square: Square, now: Time) -> List<Step> {
   prints_made(truth, square, now).last_items(3).filter(step => now - step.time < 12_600)
 }
+
+// Returns how a square looks from standing height, with no note of it.
+pub fn ground_text(truth: Night, square: Square, now: Time) -> Text {
+  match truth.snow.wood.ground(square) {
+    :ice => "~ "
+    :brambles => "##"
+    :pine => "▟▙"
+    :birch => "▐▌"
+    :snow => {
+      latest = prints_made(truth, square, now).last() else return "  "
+      if now - latest.time < 12_600 {
+        "• "
+      } else if now - latest.time < 15_000 {
+        "· "
+      } else {
+        "  "
+      }
+    }
+  }
+}
