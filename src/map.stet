@@ -46,6 +46,12 @@ spec fn is_marked(morning: Walk, square: Square) -> Bool {
   morning.marks.get(:startled) == square or morning.marks.get(:sleeping) == square
 }
 
+spec fn shows_mark(tile: Tile, morning: Walk, square: Square) -> Bool {
+  any question: Question {
+    morning.marks.get(question) == square and tile.text == mark_text(question)
+  }
+}
+
 spec fn is_latest(step: Step, others: [Step]) -> Bool {
   every other in others { other.time <= step.time }
 }
@@ -101,9 +107,18 @@ pub fn with_flake(take tile: Tile, square: Square, beat: Int) -> Tile {
 }
 
 // The night as far as the replay has shown it.
-pub data Scene { playback: Replay, lying: Snow, animals: List<Step> }
+pub type Scene { playback: Replay, pub readonly lying: Snow, animals: List<Step> }
+  // `animals` has the step that brought each to where it is, and no other.
+  claim every step: Step {
+    @animals.has(step) == replay.is_last_move(step, @lying.steps)
+  }
 
 pub fn Scene.new(morning: Walk, playback: Replay) -> Scene {
+  // It's the very night whose prints she walked among.
+  spec truth = morning.mystery.night.snow
+  claim result.lying.steps == truth.steps.filter(step => step.time < playback.now)
+  claim identical(result.lying.wood, truth.wood) and result.playback == playback
+
   lying = playback.snow(morning.mystery.night)
   Scene {
     playback,
@@ -126,9 +141,36 @@ pub fn Scene.focus(self, morning: Walk) -> Square {
   first?.from else panic("the fox of a fair night has moved")
 }
 
-// Returns this square as it really was. Only the fox's prints have headings, so that they stand
-// out.
+spec fn is_revealed(morning: Walk, scene: Scene, question: Question, square: Square) -> Bool {
+  event = morning.mystery.event(question)
+  event.place == square and event.time < scene.playback.now
+}
+
+spec fn stands_on(scene: Scene, step: Step, square: Square) -> Bool {
+  replay.is_last_move(step, scene.lying.steps) and step.to == square
+}
+
+// Returns this square as it really was.
 pub fn true_tile(morning: Walk, scene: Scene, square: Square) -> Tile {
+  // It shows the first of these that's on the square: an answer that the replay has reached, an
+  // animal, her mark, the latest print, or the ground.
+  spec pile = scene.lying.readable(square, scene.playback.now)
+  claim if is_revealed(morning, scene, :startled, square) {
+    result.text == truth_text(:startled)
+  } else if is_revealed(morning, scene, :sleeping, square) {
+    result.text == truth_text(:sleeping)
+  } else if any step in scene.lying.steps { stands_on(scene, step, square) } {
+    any step in scene.lying.steps {
+      stands_on(scene, step, square) and result == animal_tile(step)
+    }
+  } else if is_marked(morning, square) {
+    shows_mark(result, morning, square)
+  } else if pile.is_empty() {
+    shows_ground(result, scene.lying, square, scene.playback.now)
+  } else {
+    any step in pile { is_latest(step, pile) and result == trail_tile(step) }
+  }
+
   for question in Question.all {
     event = morning.mystery.event(question)
     if event.place == square and scene.playback.has_shown(event) {
@@ -136,19 +178,26 @@ pub fn true_tile(morning: Walk, scene: Scene, square: Square) -> Tile {
     }
   }
 
-  if scene.animals.last_where(step => step.to == square) is some(step) {
-    species = step.animal.species
-    return badge("{letter(species).upper_ascii()}{step.heading.arrow}", palette.of_species(species))
-  }
-
+  if scene.animals.last_where(step => step.to == square) is some(step) { return animal_tile(step) }
   if mark_tile(morning, square) is some(tile) { return tile }
-  (now, background) = (scene.playback.now, palette.lit_snow)
+  now = scene.playback.now
   top = scene.lying.readable(square, now).last() else return ground_tile(
     scene.lying.wood.ground(square),
     scene.lying.surface(square, now),
-    background,
+    palette.lit_snow,
   )
 
+  trail_tile(top)
+}
+
+fn animal_tile(latest: Step) -> Tile {
+  species = latest.animal.species
+  badge("{letter(species).upper_ascii()}{latest.heading.arrow}", palette.of_species(species))
+}
+
+// In the replay only the fox's prints have headings, so that they stand out.
+fn trail_tile(top: Step) -> Tile {
+  background = palette.lit_snow
   if top.animal is :fox { return print_tile(top, false, background) }
   Tile { text: "• ", style: Style { color: palette.of_species(top.animal.species), background } }
 }

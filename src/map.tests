@@ -2,7 +2,7 @@
 import ./mystery { Mystery }
 import ./plain
 import ./routes { route }
-import ./steps { hour }
+import ./steps { hour, minute }
 
 // Returns the two characters of each square, as `draw` puts them in a frame that fits the wood.
 fn drawn(tile_of: fn(Square) -> Tile) -> Map<Square, Text> {
@@ -57,4 +57,53 @@ test "her map shows the latest print of each note, and elsewhere the snow as it 
         plain.ground_text(truth, square, morning.now)
       }
   }
+}
+
+type Minutes = Int where 0 <= it <= 240
+
+// Compares a minute of the replay with the night. Her marks are on the gate and east of it.
+fn check_replay(seed: u64, minutes: Minutes) {
+  var morning = Walk(Mystery.generate(seed)), playback = Replay()
+  morning.mark(:startled)
+  expect morning.go(:east)
+  morning.mark(:sleeping)
+  now = 3 * hour + minutes * minute
+  playback.seek(now)
+
+  // Each of these covers those before it. If animals share a square, the fox is the one drawn.
+  truth = morning.mystery.night
+  var badges = Map.of_pairs([(wood.gate, Text("s?")), (morning.at, Text("z?"))])
+  for animal in Animal.all {
+    trail = truth.snow.steps.filter(step => step.animal == animal and step.time < now)
+    if trail.max_by(step => step.time) is some(step) { badges[step.to] = print_text(step, true) }
+  }
+
+  for event in reverse truth.events {
+    if event.time >= now { continue }
+    if event.happening is :fell_asleep { badges[event.place] = "zZ" }
+    if event.happening is :startled_by_deer | :startled_by_snow { badges[event.place] = "!!" }
+  }
+
+  scene = Scene(morning, playback)
+  for square, text in drawn(square => true_tile(morning, scene, square)) {
+    if badges.get(square) is some(expected) {
+      expect text == expected
+    } else if plain.readable(truth, square, now).max_by(step => step.time) is some(top) {
+      expect text == if top.animal is :fox { print_text(top, false) } else { "• " }
+      expect true_tile(morning, scene, square).style.color == palette.of_species(top.animal.species)
+    } else {
+      expect text == plain.ground_text(truth, square, now)
+    }
+  }
+}
+
+test "the replay shows each animal where it was, and the latest print on each square" (
+  seed: u64,
+  minutes: Minutes,
+) {
+  check_replay(seed, minutes)
+}
+
+test "the replay is true at its start, in the middle of the night and at dawn" {
+  check_replay(1, each(0, 1, 150, 240))
 }

@@ -68,7 +68,20 @@ pub fn Replay.snow(self, truth: Night) -> Snow {
   lying
 }
 
+// Whether this is one of the steps, and its animal took no later one.
+pub spec fn is_last_move(step: Step, taken: [Step]) -> Bool {
+  taken.has(step) and every other in taken {
+    if other.animal == step.animal { other.time <= step.time }
+  }
+}
+
 // Returns the step that brought this animal to where it is, or none if it hasn't stirred yet.
 pub fn latest_step(lying: Snow, animal: Animal) -> Step? {
+  claim if result is some(step) {
+    step.animal == animal and is_last_move(step, lying.steps)
+  } else {
+    every step in lying.steps { step.animal != animal }
+  }
+
   lying.steps.last_where(step => step.animal == animal)
 }
