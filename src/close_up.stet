@@ -95,8 +95,25 @@ fn style_of(pile: [Step], layer: Int?) -> Style {
   Style { color, background: palette.lit_snow, bold: is_top, dim: not is_top }
 }
 
+// Whether a pad of this print came down on this dot.
+spec fn is_pressed(pile: [Step], layer: Int, x: Int, y: Int) -> Bool {
+  step = pile.get(layer) else return false
+  (right, ahead) = on_foot(step.heading, F64(x) + 0.5 - offset(layer, pile.size), F64(y) + 0.5)
+  pads(step.animal.species).any(pad => pad.covers(right, ahead, 0.0))
+}
+
 // Returns which print shows at this dot, counted from the middle of the picture.
 fn layer_at(pile: [Step], x: Int, y: Int) -> Int? {
+  // A print shows only where it was pressed, and never where a later one was.
+  claim if result is some(shown) {
+    0 <= shown < pile.size
+      and is_pressed(pile, shown, x, y)
+      and every later in shown + 1..pile.size { not is_pressed(pile, later, x, y) }
+  }
+
+  // The top print is whole.
+  claim if not pile.is_empty() and is_pressed(pile, pile.size - 1, x, y) { result == pile.size - 1 }
+
   for layer, step in reverse pile {
     (right, ahead) = on_foot(step.heading, F64(x) + 0.5 - offset(layer, pile.size), F64(y) + 0.5)
     foot = pads(step.animal.species)

@@ -45,6 +45,59 @@ test "the later print is whole, and the earlier one loses what lies under it" {
   expect overlaps > 0
 }
 
+// Unicode numbers a braille character's dots down the left, down the right, and then along the
+// bottom. These are their places, in that order, which is also the order of their bits.
+const braille_dots = [(0, 0), (0, 1), (0, 2), (1, 0), (1, 1), (1, 2), (0, 3), (1, 3)]
+
+// Checks each character of the picture, and returns how many have dots of more than one print.
+fn check_picture(pile: [Step], now: Time) -> Int {
+  var frame = Frame.new((26, 9)), mixed = 0
+  draw(edit frame, pile, now)
+  for row, runs in frame.runs() {
+    cells = runs.flat_map(run => run.text.char_list().map(char => (char, run.style)))
+    for column in 0..26 {
+      var layers = Set<Int>(), bits = 0
+      for bit, (across, down) in braille_dots {
+        (x, y) = (2 * column + across - 26, 4 * row + down - 18)
+        if layer_at(pile, x, y) is some(layer) and not is_under_flake(pile[layer], now, x, y) {
+          layers.add(layer)
+          bits += 1 << bit
+        }
+      }
+
+      (char, style) = cells.get(column) else (' ', Style {})
+      expect Int(char) == if bits == 0 { 32 } else { 0x2800 + bits }
+      latest = layers.keys().map(layer => pile[layer]).max_by(step => step.time) else continue
+      expect style.color == palette.of_species(latest.animal.species)
+      expect style.bold == (latest == pile.last()) and style.dim != style.bold
+      if layers.size > 1 { mixed += 1 }
+    }
+  }
+
+  mixed
+}
+
+test "a character that two prints share has the color and the weight of the later" {
+  var mixed = 0
+  for heading in Heading.all {
+    mixed += check_picture([print_of(:deer, :east), print_of(:fox, heading, minute)], 2 * minute)
+  }
+
+  expect mixed > 0
+}
+
+test "any pile is drawn dot for dot, with each character in its latest print's color" (
+  prints: List<(Animal, Heading)>,
+  minutes: u8,
+) {
+  var pile = List<Step>()
+  for (animal, heading) in prints.first_items(3) {
+    pile.push(print_of(animal, heading, pile.size * minute))
+  }
+
+  _ = check_picture(pile, (3 + Int(minutes)) * minute)
+}
+
 test "flakes cover more of a print as it ages, and none blows away" {
   step = print_of(:fox, :north)
   var counts = [0, 0]
