@@ -25,10 +25,10 @@ fn answer(morning: Walk, playback: Replay, question: Question) {
   event = morning.mystery.event(question)
   if not playback.has_shown(event) { return ui.text("Watch…\n ", style: dim) }
 
-  verdict = morning.verdict(question)
-  ui.label(headline(verdict), style: Style { color: color_of(verdict), bold: true })
+  color = color_of(morning.verdict(question))
+  ui.label(headline(morning, question), style: Style { color, bold: true })
   ui.label(
-    "{morning.mark_for(question).distance(event.place).with_noun("square", "squares")} off, at {clock(event.time)}"
+    "{morning.squares_off(question).with_noun("square", "squares")} off, at {clock(event.time)}"
   )
 }
 
@@ -40,10 +40,17 @@ fn summary(morning: Walk) {
   )
 }
 
-table headline(verdict: Verdict) -> Str {
-  :found  => "Found it!"
-  :close  => "Close."
-  :missed => "Missed."
+fn headline(morning: Walk, question: Question) -> Text {
+  claim (result == "Found it!") == morning.mark_is_within(question, 2)
+  claim (result == "Close.")
+    == (morning.mark_is_within(question, 5) and not morning.mark_is_within(question, 2))
+  claim (result == "Missed.") == not morning.mark_is_within(question, 5)
+
+  match morning.verdict(question) {
+    :found => "Found it!"
+    :close => "Close."
+    :missed => "Missed."
+  }
 }
 
 table color_of(verdict: Verdict) -> tui.Color {

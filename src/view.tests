@@ -119,6 +119,68 @@ test "wrong marks are missed, and the replay's keys can't move them" {
   expect player.app.walk.marks.values() == [wood.gate, wood.gate]
 }
 
+// Marks an open square that's exactly this many moves from the truth.
+fn Player.mark_off_by(edit self, question: Question, squares: Int) {
+  truth = copy @app.walk.mystery.night.snow.wood
+  place = @app.walk.mystery.event(question).place
+  @go_to(
+    grid.all_squares().first_where(square => {
+      max((square.x - place.x).abs(), (square.y - place.y).abs()) == squares
+        and truth.ground(square).is_walkable
+    }) else panic("none")
+  )
+
+  _ = @press(if question is :startled { "s" } else { "z" })
+}
+
+// Returns the lines of the panel beside the map.
+fn panel(screen: Str) -> List<Text> {
+  screen.lines().map(line => {
+    chars = line.char_list()
+    Text(chars.last_items(max(chars.size - 52, 0)).map(char => "{char}").join("").trim())
+  })
+}
+
+// How far off a mark is, and what the panel says of it.
+const outcomes: List<(Int, Text, Text)> = [
+  (1, "Found it!", "1 square off"),
+  (2, "Found it!", "2 squares off"),
+  (3, "Close.", "3 squares off"),
+  (5, "Close.", "5 squares off"),
+  (6, "Missed.", "6 squares off"),
+]
+
+test "each verdict goes by its own mark, wherever she stands when she hands them in" {
+  first = each(0..outcomes.size)
+  (fright, bed) = (outcomes[first], outcomes[(first + 1) % outcomes.size])
+  var player = Player(2)
+  player.mark_off_by(:startled, fright.0)
+  player.mark_off_by(:sleeping, bed.0)
+  player.go_to(wood.gate)
+  lines = panel(player.press("\r\r"))
+
+  solved = player.app.walk.mystery
+  expect lines[1] == "where the fox was startled" and lines[3] == fright.1
+  expect lines[4] == "{fright.2}, at {clock(solved.event(:startled).time)}"
+  expect lines[6] == "where it sleeps" and lines[8] == bed.1
+  expect lines[9] == "{bed.2}, at {clock(solved.event(:sleeping).time)}"
+
+  found = [fright, bed].count(outcome => outcome.0 <= 2)
+  minutes = (player.app.walk.now - 7 * hour) / 60
+  praise = ["The snow kept its secrets.", "You read half the story.", "You can read the snow."]
+  expect lines[11..14].join(" ").trim()
+    == "You found {found} of 2 in {minutes} minutes. {praise[found]}"
+}
+
+test "each verdict is held back until the replay reaches its event" {
+  var player = Player(1)
+  _ = player.press("sz\r")
+  at_fright = panel(player.press("s"))
+  expect at_fright[3] == "Missed." and at_fright[8] == "Watch…"
+  expect not at_fright.any(line => line.contains("You found"))
+  expect panel(player.press("\x1b[D"))[3] == "Watch…"
+}
+
 test "the replay pauses and winds" {
   var player = Player(1)
   _ = player.press("sz\r ")

@@ -118,11 +118,25 @@ pub fn Walk.unmarked(self) -> Question? {
 }
 
 pub fn Walk.mark_for(self, question: Question) -> Square {
+  claim @marks.get(question) == result
+
   @marks.get(question) else panic("marks are judged only once both are placed")
 }
 
 pub fn Walk.verdict(self, question: Question) -> Verdict {
   @mystery.judge(question, @mark_for(question))
+}
+
+// How far her mark is from the truth.
+pub fn Walk.squares_off(self, question: Question) -> Int {
+  claim @mark_is_within(question, result) and not @mark_is_within(question, result - 1)
+
+  @mark_for(question).distance(@mystery.event(question).place)
+}
+
+pub spec fn Walk.mark_is_within(self, question: Question, squares: Int) -> Bool {
+  @marks.get(question) is some(mark)
+    and grid.is_within(mark, @mystery.event(question).place, squares)
 }
 
 pub fn Walk.has_seen(self, square: Square) -> Bool { @seen.has(square) }
