@@ -16,6 +16,14 @@ pub type App {
   // The night stays hidden until both marks are placed.
   claim @replay is none or (@walk.marks.has(:startled) and @walk.marks.has(:sleeping))
 
+  // Until she goes on to the next wood, there's one night, and marks that are handed in stay put.
+  claim every method except [next_wood] {
+    identical(@walk.mystery, old @walk.mystery)
+      and if old @replay is not none {
+        @replay is not none and identical(@walk.marks, old @walk.marks)
+      }
+  }
+
 pub fn App.new(seed: u64) -> App { App { seed, walk: Walk(Mystery.generate(seed)) } }
 
 pub fn App.go(edit self, heading: Heading) {
@@ -30,6 +38,7 @@ pub fn App.kneel_or_stand(edit self) {
 pub fn App.mark(edit self, question: Question) {
   // Nobody moves a mark after seeing the answer.
   claim if old @replay is not none { identical(self, old self) }
+  claim if old @replay is none { @walk.marks.get(question) == @walk.at }
 
   if @replay is not none { return }
   @walk.mark(question)

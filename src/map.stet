@@ -101,6 +101,8 @@ pub fn known_tile(morning: Walk, square: Square) -> Tile {
 // Adds any flake that's passing this square. Each beat they fall a row, and every other beat the
 // wind moves them east. They pass behind anything that she might want to look at.
 pub fn with_flake(take tile: Tile, square: Square, beat: Int) -> Tile {
+  claim (old tile).text == "░░" or (old tile).text == "  " or result == old tile
+
   var rng = random.stream(square.x - beat / 2, square.y - beat)
   if not (tile.text == unseen or tile.text == bare) or not rng.chance(flake_density) { return tile }
   Tile { text: "* ", style: Style { ..tile.style, color: palette.flake } }

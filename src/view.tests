@@ -1,5 +1,8 @@
 // A Session runs the view with no terminal.
+import ./close_up
 import ./grid { Square }
+import ./mystery { Mystery }
+import ./plain
 import ./routes { route }
 import ./steps { hour }
 import ./wood
@@ -74,6 +77,88 @@ test "kneeling lists a pile from the top down, with each print's heading and str
   expect lines[13].contains("{earlier.stride_cm()} cm")
 }
 
+// Kneels and stands, which takes her half a minute each time.
+fn Player.dawdle(edit self, until: Time) {
+  while @app.walk.now < until or @app.walk.is_kneeling { @app.kneel_or_stand() }
+}
+
+// Returns the lines of the panel beside the map.
+fn panel(screen: Str) -> List<Text> {
+  screen.lines().map(line => {
+    chars = line.char_list()
+    Text(chars.last_items(max(chars.size - 52, 0)).map(char => "{char}").join("").trim())
+  })
+}
+
+test "the close-up shows a pile as it is now, and not as she noted it" {
+  var player = Player(1)
+  truth = copy player.app.walk.mystery.night
+  square = grid.all_squares().first_where(at => plain.readable(truth, at, 8 * hour).size == 3)
+    else panic("none")
+  player.go_to(square)
+  _ = player.press("  ")
+  pile = plain.readable(truth, square, 8 * hour)
+
+  // The bottom print has just been lost, and the top one is blurred.
+  player.dawdle(max(pile[0].time + 210 * minute, pile[2].time + 150 * minute))
+  lines = panel(player.press(" "))
+  left = plain.readable(truth, square, player.app.walk.now)
+  expect left == pile[1..]
+  var picture = Frame.new((26, 9))
+  close_up.draw(edit picture, left, player.app.walk.now)
+  for row, line in picture.text().lines() { expect lines[1 + row] == line.trim() }
+  expect lines[10] == "top: {pile[2].animal.species.name} {pile[2].heading.arrow} blurred"
+  expect lines[11] == "{pile[2].stride_cm()} cm {"━".repeat(pile[2].stride_cm().ceil_div(14))}"
+  expect lines[12].starts_with("under: ") and lines[14] == ""
+
+  player.dawdle(pile[2].time + 210 * minute)
+  expect panel(player.press(" "))[10].starts_with("Only a dent.")
+  player.dawdle(pile[2].time + 250 * minute)
+  expect panel(player.press(""))[1].starts_with("No print underfoot.")
+  expect panel(player.press(" "))[10] == "Smooth snow."
+  expect player.app.walk.noted(square) == pile
+}
+
+test "ice shows no print, though an animal crossed it" {
+  var player = Player(1)
+  truth = copy player.app.walk.mystery.night.snow
+  step = truth.steps.last_where(step => truth.wood.ground(step.to) is :ice) else panic("none")
+  player.go_to(step.to)
+  expect player.press(" ").contains("Bare ice takes no prints.")
+}
+
+// The screen has room for the whole wood, so each row of it is a line, below the title.
+const roomy_screen = (2 * grid.width + panel_columns, grid.height + 3)
+
+fn shows_wood(screen: Str, tile_of: fn(Square) -> map.Tile) -> Bool {
+  lines = screen.lines()
+  for y in 0..grid.height {
+    texts = List.filled_by(grid.width, x => {
+      tile_of(grid.square_at(x, y) else panic("it's in the wood")).text
+    })
+
+    if not lines[1 + y].starts_with(texts.join("").trim_end()) { return false }
+  }
+
+  true
+}
+
+test "the replay on the screen is her night, at the time in its title" {
+  var player = Player(1, roomy_screen), playback = Replay()
+  _ = player.press("sz\r ")
+  for _ in 0..4 {
+    screen = player.press("\x1b[C".repeat(19))
+    playback.seek(playback.now + 57 * minute)
+    scene = map.Scene(player.app.walk, playback)
+    expect screen.contains("paused  {clock(playback.now)}")
+    expect shows_wood(screen, square => map.true_tile(player.app.walk, scene, square))
+
+    past = player.app.walk.mystery.night.events.filter(event => event.time < playback.now)
+    latest = past.max_by(event => event.time) else panic("something has happened")
+    expect screen.contains("{clock(latest.time)}  {latest.happening.caption}")
+  }
+}
+
 fn Player.mark_rightly(edit self, question: Question) {
   truth = copy @app.walk.mystery.night.snow.wood
   place = @app.walk.mystery.event(question).place
@@ -108,6 +193,7 @@ test "a whole game: right marks, the replay to its end, and the next wood" {
   expect ending.contains("the night  7:00") and ending.count("Found it!") == 2
   expect ending.contains("You found 2 of 2") and ending.contains("curls up")
   expect player.press("n").contains("wood 3") and player.app.walk.marks.is_empty()
+  expect player.app.walk.mystery.night.snow.steps == Mystery.generate(3).night.snow.steps
 }
 
 test "wrong marks are missed, and the replay's keys can't move them" {
@@ -131,14 +217,6 @@ fn Player.mark_off_by(edit self, question: Question, squares: Int) {
   )
 
   _ = @press(if question is :startled { "s" } else { "z" })
-}
-
-// Returns the lines of the panel beside the map.
-fn panel(screen: Str) -> List<Text> {
-  screen.lines().map(line => {
-    chars = line.char_list()
-    Text(chars.last_items(max(chars.size - 52, 0)).map(char => "{char}").join("").trim())
-  })
 }
 
 // How far off a mark is, and what the panel says of it.
@@ -192,6 +270,7 @@ test "the whole guide fits on the screen, and no key acts on the wood behind it"
   var player = Player(1)
   screen = player.press("?ksz")
   expect screen.contains("22 cm    44 cm   132 cm") and screen.contains("watch the true night")
+  expect screen.contains("56 cm   168 cm") and screen.contains("70 cm   210 cm")
   expect player.press("?").contains("walking  7:00")
   expect player.app.walk.at == wood.gate and player.app.walk.marks.is_empty()
 }
