@@ -22,9 +22,23 @@ pub type Mystery { pub readonly night: Night, startle: Event, sleep: Event }
   claim is_fair(@night, :sleeping, @sleep)
 
 spec fn is_fair(night: Night, question: Question, event: Event) -> Bool {
-  night.events.has(event) and answers(event, question) and any step in night.snow.steps {
-    is_left_by(step, question, event) and night.snow.readable(step.to, dawn).has(step)
+  night.events.has(event)
+    and any step in night.snow.steps { is_evidence(night, question, event, step) }
+}
+
+// Whether the event is the one that's asked about, and left this print, which can be read at 7:00.
+// It's kept apart from `answers` and `is_left_by`, so that a slip in those can't change the claims.
+spec fn is_evidence(night: Night, question: Question, event: Event, step: Step) -> Bool {
+  is_its_print = match (question, event.happening) {
+    (:startled, :startled_by_deer | :startled_by_snow) =>
+      step.motive is :fleeing and step.from == event.place
+    (:sleeping, :fell_asleep) => step.motive is :going_to_bed
+      and grid.is_within(step.to, event.place, 1)
+      and step.to != event.place
+    else => false
   }
+
+  step.animal is :fox and is_its_print and night.snow.readable(step.to, 7 * 3600).has(step)
 }
 
 fn answers(event: Event, question: Question) -> Bool {
@@ -34,7 +48,7 @@ fn answers(event: Event, question: Question) -> Bool {
   }
 }
 
-// A fright leaves the fox's first bound from the spot. Going to sleep leaves a step beside the bed.
+// A fright leaves the fox's bound from the spot. Going to sleep leaves a step beside the bed.
 fn is_left_by(step: Step, question: Question, event: Event) -> Bool {
   step.animal is :fox and match question {
     :startled => step.motive is :fleeing and step.from == event.place
@@ -57,6 +71,14 @@ fn fair_event(night: Night, question: Question) -> Event? {
 
 // Returns none if either question would be unfair.
 pub fn Mystery.of(take night: Night) -> Mystery? {
+  claim if result is some(mystery) {
+    identical(mystery.night, old night)
+  } else {
+    any question: Question {
+      every event in (old night).events { not is_fair(old night, question, event) }
+    }
+  }
+
   startle = try fair_event(night, :startled)
   sleep = try fair_event(night, :sleeping)
   Mystery { night, startle, sleep }

@@ -113,6 +113,20 @@ test "if she goes straight there, she can still read the fox's first bound" (see
   expect walk.prints_here().has(bound)
 }
 
+test "if she goes straight there, she can still read a step of the fox's beside its bed" (
+  seed: u64,
+) {
+  var walk = Walk(Mystery.generate(seed))
+  truth = copy walk.mystery.night
+  bed = walk.mystery.event(:sleeping).place
+  prints = bed.around(1).flat_map(square => plain.readable(truth, square, dawn))
+  step = prints.first_where(print => print.animal is :fox and print.motive is :going_to_bed)
+    else panic("none")
+  walk.go_to(step.to)
+  walk.kneel_or_stand()
+  expect walk.prints_here().has(step)
+}
+
 test "she never stands in a tree or a thicket, and leaves no prints" (
   seed: u64,
   moves: List<Heading?>,
