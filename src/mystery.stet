@@ -4,6 +4,7 @@ import ./events { Event }
 import ./grid { Square }
 import ./night { Night, dawn }
 import ./steps { Step }
+import ./wood
 
 pub table Question | text: Str {
   startled         | "where the fox was startled"
@@ -98,6 +99,22 @@ pub fn Mystery.event(self, question: Question) -> Event {
   match question {
     :startled => @startle
     :sleeping => @sleep
+  }
+}
+
+// She can walk from the gate to a print that each event left, in 77 moves or fewer, which take less
+// than eight minutes.
+pub proof fn evidence_is_in_reach(mystery: Mystery, question: Question) {
+  spec truth = mystery.night
+  claim any step in truth.snow.steps {
+    is_evidence(truth, question, mystery.event(question), step)
+      and truth.snow.wood.is_in_reach(step.to, 77)
+  }
+
+  prove every square: Square {
+    if truth.snow.wood.ground(square) is :snow { truth.snow.wood.is_in_reach(square, 77) }
+  } by {
+    wood.every_open_square_is_in_reach(truth.snow.wood, square, 77)
   }
 }
 

@@ -27,6 +27,55 @@ pub type Wood {
   // Each thicket is two squares by two. These are their north-west corners.
   pub readonly thickets: List<Square>,
 }
+  // There's a way round everything, as `every_open_square_is_in_reach` shows.
+  claim has_no_wall(@features)
+
+spec fn is_open(features: Map<Square, Ground>, square: Square) -> Bool {
+  (features.get(square) else :snow) is :snow | :ice
+}
+
+// The edge of the wood is open, and no three squares side by side are all blocked.
+spec fn has_no_wall(features: Map<Square, Ground>) -> Bool {
+  every square: Square {
+    is_open(features, square)
+      or (0 < square.x < grid.width - 1
+        and square.y < grid.height - 1
+        and (is_open(features, Square { x: square.x - 1, y: square.y })
+          or is_open(features, Square { x: square.x + 1, y: square.y })))
+  }
+}
+
+// Whether the tracker can get here from the gate in at most this many moves.
+pub spec fn Wood.is_in_reach(self, square: Square, moves: Int) -> Bool {
+  decreases moves
+
+  if moves < 0 or not is_open(@features, square) { return false }
+  square == gate or any before: Square {
+    grid.is_within(before, square, 1) and @is_in_reach(before, moves - 1)
+  }
+}
+
+// She can go along the south edge, and then north a row at a time, sidestepping what's in the way.
+pub proof fn every_open_square_is_in_reach(map: Wood, square: Square, moves: Int) {
+  require map.ground(square) is :snow | :ice
+  require moves
+    >= if square.y == gate.y { (square.x - gate.x).abs() } else { grid.width + gate.y - square.y }
+  claim map.is_in_reach(square, moves)
+  decreases moves
+
+  if square == gate { return }
+  before = if square.y == gate.y {
+    Square { x: if square.x < gate.x { square.x + 1 } else { square.x - 1 }, y: gate.y }
+  } else if is_open(map.features, Square { x: square.x, y: square.y + 1 }) {
+    Square { x: square.x, y: square.y + 1 }
+  } else if is_open(map.features, Square { x: square.x - 1, y: square.y + 1 }) {
+    Square { x: square.x - 1, y: square.y + 1 }
+  } else {
+    Square { x: square.x + 1, y: square.y + 1 }
+  }
+
+  every_open_square_is_in_reach(map, before, moves - 1)
+}
 
 // A field of snow with nothing in it.
 pub fn Wood.bare() -> Wood { Wood { features: Map(), thickets: [] } }
@@ -47,8 +96,14 @@ pub fn Wood.grow(edit rng: Rng) -> Wood {
 
 pub fn Wood.ground(self, square: Square) -> Ground { @features.get(square) else :snow }
 
+spec fn is_inland(square: Square) -> Bool {
+  2 <= square.x < grid.width - 2 and 2 <= square.y < grid.height - 2
+}
+
 // Returns a square that isn't on the edge of the wood or next to it.
 pub fn random_square(edit rng: Rng) -> Square {
+  claim is_inland(result)
+
   Square { x: rng.between(2, grid.width - 3), y: rng.between(2, grid.height - 3) }
 }
 
@@ -76,16 +131,39 @@ fn Wood.is_clear(self, square: Square) -> Bool {
 }
 
 fn Wood.try_thicket(edit self, corner: Square) {
+  proved require is_inland(corner)
+
   squares = corner.around(1).filter(square => square.x >= corner.x and square.y >= corner.y)
   is_apart = @thickets.all(other => other.distance(corner) >= thicket_spacing)
   if is_apart and squares.all(square => @is_clear(square)) {
-    for square in squares { @features[square] = :brambles }
+    // The thicket is two squares wide, and there's open snow on both sides of it.
+    prove every square in squares {
+      corner.x <= square.x <= corner.x + 1 and corner.y <= square.y <= corner.y + 1
+    }
+
+    prove every square in squares {
+      every near: Square {
+        if grid.is_within(square, near, 1) { is_open(@features, near) }
+      }
+    }
+
+    for index, square in squares {
+      invariant every other: Square {
+        @features.get(other)
+          == if squares[..index].has(other) { :brambles } else { (old @features).get(other) }
+      }
+
+      @features[square] = :brambles
+    }
+
     @thickets.push(corner)
   }
 }
 
 // Trees stand back from the thickets, so that an animal can come at one from any side.
 fn Wood.try_tree(edit self, square: Square, tree: Ground) {
+  proved require is_inland(square)
+
   if @is_clear(square) and square.around(2).all(near => @ground(near) is not :brambles) {
     @features[square] = tree
   }
