@@ -48,6 +48,8 @@ fn Body.steer(
 ) {
   var best: (F64, Heading, Square)? = none
   for heading in Heading.all {
+    invariant if best is some((_, way, square)) { @at.moved(way, motive.gait.squares) == square }
+
     landing = @landing(world.snow.wood, heading, motive.gait, wants_cover) else continue
     total = cost(landing) + turn_cost * F64(@heading.turns_to(heading)) + wobble * world.rng.float()
     if best is not some(rival) or total < rival.0 { best = (total, heading, landing) }
@@ -58,8 +60,12 @@ fn Body.steer(
 
 // Returns where a step would come down, or none if something is in its way.
 fn Body.landing(self, wood: Wood, heading: Heading, gait: Gait, wants_cover: Bool) -> Square? {
+  claim if result is some(landing) { @at.moved(heading, gait.squares) == landing }
+
   var square = @at
-  for _ in 0..gait.squares {
+  for done in 0..gait.squares {
+    invariant @at.moved(heading, done) == square
+
     square = try square.moved(heading)
     ground = wood.ground(square)
     if not (ground.is_walkable or (wants_cover and ground is :brambles)) { return none }
@@ -69,12 +75,15 @@ fn Body.landing(self, wood: Wood, heading: Heading, gait: Gait, wants_cover: Boo
 }
 
 fn Body.step(edit self, edit world: World, heading: Heading, to: Square, motive: Motive) {
+  proved require @at.moved(heading, motive.gait.squares) == to
+
   // The step that the snow records is the move that the animal makes.
   claim world.snow.steps.size == (old world.snow.steps).size + 1
   claim world.snow.steps.last() is some(step)
     and step.animal == @animal
     and step.from == old @at
     and step.to == @at
+    and step.time == world.now
 
   stretch = world.rng.between(90, 110)
   world.snow.tread(Step {

@@ -39,6 +39,7 @@ pub type Snow {
   piles: Map<Square, List<Step>>,
 }
   claim is_in_order(@steps)
+  claim every step in @steps { step.is_as_it_looks() }
 
   // A square's prints are exactly the steps that came down on it, if its ground takes prints.
   claim every square: Square {
@@ -69,6 +70,7 @@ pub fn Snow.new(take wood: Wood) -> Snow {
 // This is the only way to make a print.
 pub fn Snow.tread(edit self, step: Step) {
   require if @steps.last() is some(latest) { latest.time < step.time }
+  proved require step.is_as_it_looks()
   claim @steps == old @steps + [step]
 
   @steps.push(step)

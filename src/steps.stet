@@ -55,6 +55,13 @@ pub data Step {
   stretch: Stretch,
 }
 
+// Whether its print tells the truth: it points the way that the animal went, and the animal went
+// three squares if it has a runner's stride, and otherwise one.
+pub spec fn Step.is_as_it_looks(self) -> Bool {
+  squares = if @motive.gait is :run { 3 } else { 1 }
+  @to.x == @from.x + @heading.dx * squares and @to.y == @from.y + @heading.dy * squares
+}
+
 pub fn stride_cm(species: Species, gait: Gait, stretch: Stretch) -> Int {
   Int(species.walking_stride_cm) * gait.stride_percent * stretch / 10_000
 }
