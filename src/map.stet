@@ -80,6 +80,13 @@ pub fn known_tile(morning: Walk, square: Square) -> Tile {
     }
   }
 
+  // A square that she hasn't seen gives nothing away.
+  claim if square != morning.at
+      and not is_marked(morning, square)
+      and not morning.has_seen(square) {
+    result == Tile { text: "░░", style: Style { color: palette.mist, background: palette.dusk } }
+  }
+
   if square == morning.at {
     return Tile {
       text: "@ ",

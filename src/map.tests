@@ -46,16 +46,18 @@ test "her map shows the latest print of each note, and elsewhere the snow as it 
 
   for square, text in drawn(square => known_tile(morning, square)) {
     noted = notes.get(square) else []
-    expect text
-      == if square == morning.at {
-        "@ "
-      } else if not morning.has_seen(square) {
-        "░░"
-      } else if noted.max_by(step => step.time) is some(latest) {
-        print_text(latest, noted.size > 1)
-      } else {
-        plain.ground_text(truth, square, morning.now)
-      }
+    style = known_tile(morning, square).style
+    if square == morning.at {
+      expect text == "@ "
+    } else if not morning.has_seen(square) {
+      expect text == "░░"
+    } else if noted.max_by(step => step.time) is some(latest) {
+      expect text == print_text(latest, noted.size > 1)
+      expect style.color == palette.of_species(latest.animal.species)
+      expect (style.background == palette.lit_snow) == morning.can_see(square)
+    } else {
+      expect text == plain.ground_text(truth, square, morning.now)
+    }
   }
 }
 

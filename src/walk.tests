@@ -22,6 +22,26 @@ test "she sees only what's near, and remembers it" {
   expect walk.has_seen(wood.gate) and not walk.can_see(wood.gate)
 }
 
+test "she has seen just the squares within six of where she has been, as the crow flies" (
+  seed: u64,
+  moves: List<Heading>,
+) {
+  var walk = Walk(Mystery.generate(seed)), path = Set.of([wood.gate])
+  for heading in moves {
+    if walk.go(heading) { path.add(walk.at) }
+  }
+
+  for square in grid.all_squares() {
+    expect walk.can_see(square) == is_in_sight(walk.at, square)
+    expect walk.has_seen(square) == path.any(place => is_in_sight(place, square))
+  }
+}
+
+// The distance is rounded to whole squares, so it's under 6.5, whose square is 42.25.
+fn is_in_sight(from: Square, square: Square) -> Bool {
+  (from.x - square.x).pow(2) + (from.y - square.y).pow(2) <= 42
+}
+
 test "walking is quick, kneeling and crawling are slow, and the edge stops her" {
   var walk = Walk(Mystery.generate(1))
   expect not walk.go(:south) and walk.now == dawn
