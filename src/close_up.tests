@@ -21,6 +21,32 @@ test "every species and heading has a picture of its own" {
   expect pictures.size == 24
 }
 
+// Returns how many separate marks a print of this species leaves.
+fn marks_left_by(animal: Animal) -> Int {
+  var dots = Set<(Int, Int)>(), marks = 0
+  for y in -18..18 {
+    for x in -26..26 {
+      if layer_at([print_of(animal, :north)], x, y) is not none { dots.add((x, y)) }
+    }
+  }
+
+  while dots.keys().first() is some(start) {
+    marks += 1
+    var pending: List<(Int, Int)> = [start]
+    while pending.pop() is some((x, y)) {
+      if not dots.has((x, y)) { continue }
+      _ = dots.swap_remove((x, y))
+      pending.extend([(x - 1, y), (x + 1, y), (x, y - 1), (x, y + 1)])
+    }
+  }
+
+  marks
+}
+
+test "a fox leaves four toes, two claws and a heel, a hare four feet, and a deer a split hoof" {
+  expect [Animal.fox, Animal.first_hare, Animal.deer].map(marks_left_by) == [7, 4, 2]
+}
+
 test "a fox's claws point the way that it was going" {
   heading = each(Heading.all)
   (right, ahead) = on_foot(heading, F64(heading.dx), F64(heading.dy))

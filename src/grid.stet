@@ -91,6 +91,14 @@ expect Square { x: 5, y: 5 }.moved(:south_west, 3) == Square { x: 2, y: 8 }
 expect Square { x: 0, y: 0 }.around(1).size == 4
 expect Heading.north.turned(-1) == :north_west and Heading.north.turns_to(:north_west) == 1
 
+test "each heading's arrow and name say which way it goes" {
+  heading = each(Heading.all)
+  (row, column) = (heading.dy + 1, heading.dx + 1)
+  expect heading.arrow == [["↖", "↑", "↗"], ["←", "", "→"], ["↙", "↓", "↘"]][row][column]
+  expect heading.name
+    == "{["north", "", "south"][row]}_{["west", "", "east"][column]}".trim_chars("_")
+}
+
 test "half a turn leads back" (square: Square, heading: Heading) {
   if square.moved(heading) is some(next) {
     expect next.moved(heading.turned(4)) == square and next.distance(square) == 1

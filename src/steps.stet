@@ -66,7 +66,14 @@ pub fn stride_cm(species: Species, gait: Gait, stretch: Stretch) -> Int {
   Int(species.walking_stride_cm) * gait.stride_percent * stretch / 10_000
 }
 
-pub fn Step.stride_cm(self) -> Int { stride_cm(@animal.species, @motive.gait, @stretch) }
+pub fn Step.stride_cm(self) -> Int {
+  // It's within a tenth of what the field guide lists for its species and gait, give or take
+  // rounding.
+  spec usual = stride_cm(@animal.species, @motive.gait, 100)
+  claim 9 * usual - 10 < 10 * result <= 11 * usual
+
+  stride_cm(@animal.species, @motive.gait, @stretch)
+}
 
 // Longer strides mean running: a run is over twice as long as any other stride of that species.
 pub proof fn running_is_longer(running: Step, other: Step) {
