@@ -63,6 +63,25 @@ test "a sleeping fox is in the brambles, and never moves again" (seed: u64) {
   }
 }
 
+test "what startles the fox is really there: a pine beside it, or the deer close by" (seed: u64) {
+  night = lived(seed)
+  for event in night.events {
+    if event.happening is :startled_by_snow {
+      expect event.place.around(1).any(square => night.snow.wood.ground(square) is :pine)
+    } else if event.happening is :startled_by_deer {
+      deer = night.steps_of(:deer).last_where(step => step.time < event.time) else panic("none")
+      expect deer.to.distance(event.place) <= 3
+    }
+  }
+}
+
+test "every hare that the fox chases gets away" (seed: u64) {
+  events = lived(seed).events
+  for index, event in events {
+    if event.happening is :gave_chase { expect events.get(index + 1)?.happening == :lost_hare }
+  }
+}
+
 test "a fox that backtracks lays a print heading out over the one heading in" (seed: u64) {
   night = lived(seed)
   trail = night.steps_of(:fox)

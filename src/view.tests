@@ -119,6 +119,22 @@ test "the close-up shows a pile as it is now, and not as she noted it" {
   expect player.app.walk.noted(square) == pile
 }
 
+test "the clock and the panel keep up with her walk and her marks" {
+  var player = Player(1)
+  player.dawdle(8 * hour + 15 * minute)
+  screen = player.press("z")
+  lines = panel(screen)
+  expect screen.contains("walking  8:15")
+  expect lines.join(" ").contains("Prints from before 4:45 are past reading.")
+  expect lines.has("s? startled  not marked") and lines.has("z? sleeping  marked")
+}
+
+test "the wood that she walks is the one with that number" (seed: u64) {
+  var player = Player(seed)
+  expect player.press("").contains("wood {seed} ")
+  expect player.app.walk.mystery.night.snow.steps == Mystery.generate(seed).night.snow.steps
+}
+
 test "ice shows no print, though an animal crossed it" {
   var player = Player(1)
   truth = copy player.app.walk.mystery.night.snow
