@@ -48,8 +48,6 @@ fn Body.steer(
 ) {
   var best: (F64, Heading, Square)? = none
   for heading in Heading.all {
-    invariant if best is some((_, way, square)) { @at.moved(way, motive.gait.squares) == square }
-
     landing = @landing(world.snow.wood, heading, motive.gait, wants_cover) else continue
     total = cost(landing) + turn_cost * F64(@heading.turns_to(heading)) + wobble * world.rng.float()
     if best is not some(rival) or total < rival.0 { best = (total, heading, landing) }

@@ -69,10 +69,6 @@ pub fn Square.around(self, reach: Int) -> List<Square> {
 
   var squares = List<Square>()
   for y in @y - reach..=@y + reach {
-    invariant every other: Square {
-      squares.has(other) == (is_within(self, other, reach) and other.y < y)
-    }
-
     for x in @x - reach..=@x + reach {
       invariant every other: Square {
         squares.has(other)

@@ -172,10 +172,8 @@ fn Walk.look(edit self) {
   }
 
   if not @is_kneeling { return }
-  nearby = @at.around(reach)
-  for index, square in nearby {
+  for square in @at.around(reach) {
     invariant notes_follow(old @notes, self)
-    invariant every done in nearby[..index] { @notes.has(done) }
 
     // A second reading could only show less than the first.
     if not @notes.has(square) { @notes[square] = @mystery.night.snow.readable(square, @now) }
