@@ -17,7 +17,8 @@
 - Only the top three prints on a square can be read.
 - Ice and brambles take no prints, and the tracker leaves none. She can't enter a thicket or a tree's square.
 - Time passes only when she acts: 6 seconds to walk a square, and 30 to kneel or to crawl one. The walk has no time limit.
-- She sees six squares around her. Kneeling notes the prints on her square and the eight around it, and her notes stay on the map after the prints have filled.
+- She sees six squares around her, as the crow flies. Kneeling notes the prints on her square and the eight around it, and her notes stay on the map after the prints have filled.
 - A mark is found within 2 squares of the truth, close within 5, and otherwise missed. A diagonal counts as one square.
 - Marks can be moved until they're handed in, and both are needed for that.
+- In the replay, an answer covers an animal on its square, and an animal covers a mark. Of animals that share a square, the fox is drawn over the deer, and the deer over a hare.
 - The next wood is the one with the next number. Nothing is saved.

@@ -22,18 +22,39 @@ It needs a terminal with Unicode, of 80 by 24 or more. It can be played without 
 The fox also runs when it hunts, and visits thickets that it doesn't sleep in. The field guide, which opens the game, says how to tell.
 
 ## What's proved
-- Every print that you can read or have noted comes from a step that the night recorded on that square. Every step onto snow can be read there, until it's too old or has three prints on top of it.
-- The prints on a square are in the order of their steps' times. That each new step is later than the last is checked on every step.
-- Each question is about an event of that night, and a print that the event left can be read at the time when your walk begins. For the fright that's the fox's first bound, and for its sleep a step beside its bed.
+**The prints**
+- Every print that you can read or have noted comes from a step that the night recorded on that square. Every step onto snow can be read there, until it's three and a half hours old or has three prints on top of it.
+- The prints on a square are in the order of their steps' times, and the top one is the last that was made there.
+- A print's heading is the way that its step went. The step covered three squares if it has a running stride, and otherwise one.
 - A running stride is over twice as long as any other stride of the same species.
-- A print that can't be read any more never becomes readable again, and no print fills before an older one.
-- The replay's snow at each moment has just the steps that the night had recorded by then.
-- A mark counts as found exactly when it's within two squares of its event.
+- A print that can't be read any more never becomes readable again, and no print fills before an older one. The walk's clock never goes back.
+
+**The questions**
+- Each question is about an event of that night, and a print that the event left can be read at 7:00, when your walk begins. For the fright that's a bound of the fleeing fox from the spot, and for its sleep a step beside its bed. A night is thrown away only if it lacks one of those.
+- You can walk from the gate to that print, and to every other open square, in 77 moves or fewer.
+
+**The walk**
+- You can move exactly when the next square is snow or ice. Walking a square takes 6 seconds, and kneeling or crawling takes 30.
+- Kneeling notes your square and the eight around it, and no others. A note holds exactly the prints that could be read when you first knelt by it, and never changes.
+- Where neither you nor a mark is in the way, the map shows the latest print that you noted on a square, or else the snow as it is now. A square that you haven't seen shows only fog, and a drifting flake hides nothing.
+- In the close-up, a dot never belongs to a print if a later one was pressed there.
+
+**The replay**
+- Its snow at each moment has just the steps that your night had recorded by then. Each square shows the first of these that's on it: an answer that has been reached, an animal whose last step came down there, your mark, the latest print, or the ground.
+- A mark goes where you stand, and can't move once it's handed in. Its verdict reads "Found it!" within two squares of its event, "Close." within five, and otherwise "Missed." The number of squares off is measured from the mark.
+
+The proofs about the screen stop at which print, animal or verdict is chosen. Turning that into characters and colors, and putting those on the screen, is only tested. A proof also says nothing about a call that panics or never ends, such as one for a time near the end of a 64-bit number's range.
+
+## What's checked as it runs
+- That each new step is later than the last. The order of the prints rests on this.
 
 ## What's only tested
-- That the animals' trails are unbroken and avoid the trees, and that each event is recorded where the fox was.
-- That you can walk to every print, and reach the fox's first bound before it fills.
+- That the animals' trails are unbroken and avoid the trees, that each event is recorded where the fox was, and that the fox is startled once and stays in its bed.
+- That the bound which the fright left is the fox's first, and that you can reach it, and the step beside the bed, before they fill.
 - That a fair night turns up for every wood's number, and that the guide's advice solves most nights.
-- All that's drawn, including which print is shown on top, and all the keys.
+- Which squares you've seen.
+- All the keys, and what's on the screen: the letters and arrows, the prints' shapes, the color of a character that two prints share, and the panels. Both maps are compared, square by square, with a plain model of the night.
+
+Nothing checks the palette's shades or the verdicts' colors.
 
 NOTES.md has the rules that the game must keep.
