@@ -43,3 +43,21 @@ test "it can be paused, wound to either end and played again" {
   replay.play_or_pause()
   expect replay.now == night.start and replay.is_playing()
 }
+
+// The caption is "It springs, and the hare runs.", so in the next minute both take a bound.
+fn check_chases(seed: u64) {
+  truth = copy Mystery.generate(seed).night
+  for event in truth.events.filter(event => event.happening is :gave_chase) {
+    next = truth.snow.steps.filter(step => event.time < step.time <= event.time + minute)
+    expect next.any(step => step.animal is :fox and step.motive is :chasing)
+    expect next.any(step => step.animal.species is :hare and step.motive is :fleeing)
+  }
+}
+
+test "when the replay tells of a chase, the fox springs and a hare runs" (seed: u64) {
+  check_chases(seed)
+}
+
+test "a chase is run even where the trees stand close around the hare or the fox" {
+  check_chases(each(9766, 28_119, 58_347, 17_771, 90_909))
+}
