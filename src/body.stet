@@ -21,14 +21,26 @@ const wobble = 1.0
 
 pub fn Body.new(animal: Animal, at: Square) -> Body { Body { animal, at, heading: :north } }
 
+// An animal that means to move does, wherever it is, so the night's events and its steps agree.
+spec fn has_stepped(before: [Step], after: [Step], animal: Animal, motive: Motive) -> Bool {
+  after.size == before.size + 1
+    and after.last() is some(step)
+    and step.animal == animal
+    and step.motive == motive
+}
+
 // Takes one step that leads toward the target.
 pub fn Body.approach(edit self, edit world: World, target: Square, motive: Motive) {
+  claim has_stepped(old world.snow.steps, world.snow.steps, @animal, motive)
+
   wants_cover = world.snow.wood.ground(target) is :brambles and @at.distance(target) <= 2
   @steer(edit world, motive, wants_cover, landing => landing.straight_distance(target))
 }
 
 // Takes one bound that leads away from the danger.
 pub fn Body.flee(edit self, edit world: World, danger: Square) {
+  claim has_stepped(old world.snow.steps, world.snow.steps, @animal, :fleeing)
+
   @steer(edit world, :fleeing, false, landing => -landing.straight_distance(danger))
 }
 
