@@ -22,6 +22,9 @@ It needs a terminal with Unicode, of 80 by 24 or more. It can be played without 
 The fox also runs when it hunts, and visits thickets that it doesn't sleep in. The field guide, which opens the game, says how to tell.
 
 ## What's proved
+**The night**
+- No animal is trapped by the trees. Whenever one sets out to walk, creep or run, it takes that step, unless it would have to run from inside a thicket.
+
 **The prints**
 - Every print that you can read or have noted comes from a step that the night recorded on that square. Every step onto snow can be read there, until it's three and a half hours old or has three prints on top of it.
 - The prints on a square are in the order of their steps' times, and the top one is the last that was made there.
@@ -49,7 +52,7 @@ The proofs about the screen stop at which print, animal or verdict is chosen. Tu
 - That each new step is later than the last. The order of the prints rests on this.
 
 ## What's only tested
-- That the animals' trails are unbroken and avoid the trees, that each event is recorded where the fox was, and that the fox is startled once and stays in its bed.
+- That the animals' trails are unbroken and avoid the trees, that each event is recorded where the fox was, that the fox and a hare both run when the replay tells of a chase, and that the fox is startled once and stays in its bed.
 - That the bound which the fright left is the fox's first, and that you can reach it, and the step beside the bed, before they fill.
 - That a fair night turns up for every wood's number, and that the guide's advice solves most nights.
 - Which squares you've seen.

@@ -21,17 +21,19 @@ const wobble = 1.0
 
 pub fn Body.new(animal: Animal, at: Square) -> Body { Body { animal, at, heading: :north } }
 
-// An animal that means to move does, wherever it is, so the night's events and its steps agree.
-spec fn has_stepped(before: [Step], after: [Step], animal: Animal, motive: Motive) -> Bool {
-  after.size == before.size + 1
-    and after.last() is some(step)
-    and step.animal == animal
-    and step.motive == motive
+// An animal that means to move does, so the night's events and its steps agree. Only one that's in
+// the brambles already may find no room to run, and lie low.
+spec fn has_stepped(mover: Body, before: Snow, after: Snow, motive: Motive) -> Bool {
+  (motive.gait is :run and before.wood.ground(mover.at) is not :snow | :ice)
+    or (after.steps.size == before.steps.size + 1
+      and after.steps.last() is some(step)
+      and step.animal == mover.animal
+      and step.motive == motive)
 }
 
 // Takes one step that leads toward the target.
 pub fn Body.approach(edit self, edit world: World, target: Square, motive: Motive) {
-  claim has_stepped(old world.snow.steps, world.snow.steps, @animal, motive)
+  claim has_stepped(old self, old world.snow, world.snow, motive)
 
   wants_cover = world.snow.wood.ground(target) is :brambles and @at.distance(target) <= 2
   @steer(edit world, motive, wants_cover, landing => landing.straight_distance(target))
@@ -39,7 +41,7 @@ pub fn Body.approach(edit self, edit world: World, target: Square, motive: Motiv
 
 // Takes one bound that leads away from the danger.
 pub fn Body.flee(edit self, edit world: World, danger: Square) {
-  claim has_stepped(old world.snow.steps, world.snow.steps, @animal, :fleeing)
+  claim has_stepped(old self, old world.snow, world.snow, :fleeing)
 
   @steer(edit world, :fleeing, false, landing => -landing.straight_distance(danger))
 }
@@ -58,8 +60,14 @@ fn Body.steer(
   wants_cover: Bool,
   cost: fn(Square) -> F64,
 ) {
+  claim has_stepped(old self, old world.snow, world.snow, motive)
+
   var best: (F64, Heading, Square)? = none
-  for heading in Heading.all {
+  for index, heading in Heading.all {
+    invariant best is not none or every tried in Heading.all[..index] {
+      not world.snow.wood.has_room(@at, tried, motive.gait.squares)
+    }
+
     landing = @landing(world.snow.wood, heading, motive.gait, wants_cover) else continue
     total = cost(landing) + turn_cost * F64(@heading.turns_to(heading)) + wobble * world.rng.float()
     if best is not some(rival) or total < rival.0 { best = (total, heading, landing) }
@@ -71,6 +79,7 @@ fn Body.steer(
 // Returns where a step would come down, or none if something is in its way.
 fn Body.landing(self, wood: Wood, heading: Heading, gait: Gait, wants_cover: Bool) -> Square? {
   claim if result is some(landing) { @at.moved(heading, gait.squares) == landing }
+  claim if wood.has_room(@at, heading, gait.squares) { result is not none } by { cases gait }
 
   var square = @at
   for done in 0..gait.squares {
@@ -91,6 +100,7 @@ fn Body.step(edit self, edit world: World, heading: Heading, to: Square, motive:
   claim world.snow.steps.size == (old world.snow.steps).size + 1
   claim world.snow.steps.last() is some(step)
     and step.animal == @animal
+    and step.motive == motive
     and step.from == old @at
     and step.to == @at
     and step.time == world.now

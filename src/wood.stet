@@ -1,6 +1,7 @@
 // The wood: trees and bramble thickets on either side of a frozen brook.
 import random { Rng }
-import ./grid { Square }
+import ./grid { Heading, Square }
+import ./steps { Gait }
 
 // Each try plants a thicket if there's room, which comes to about a dozen.
 const thicket_tries = 80
@@ -30,6 +31,9 @@ pub type Wood {
   // There's a way round everything, as `every_open_square_is_in_reach` shows.
   claim has_no_wall(@features)
 
+  // An animal can break into a run from any open square.
+  claim every square: Square { is_no_trap(@features, square) }
+
 spec fn is_open(features: Map<Square, Ground>, square: Square) -> Bool {
   (features.get(square) else :snow) is :snow | :ice
 }
@@ -43,6 +47,31 @@ spec fn has_no_wall(features: Map<Square, Ground>) -> Bool {
         and (is_open(features, Square { x: square.x - 1, y: square.y })
           or is_open(features, Square { x: square.x + 1, y: square.y })))
   }
+}
+
+// Whether this many squares in a line are all in the wood, and open.
+spec fn is_open_way(
+  features: Map<Square, Ground>,
+  from: Square,
+  heading: Heading,
+  length: Int,
+) -> Bool {
+  every squares in 1..=length {
+    from.moved(heading, squares) is some(ahead) and is_open(features, ahead)
+  }
+}
+
+spec fn is_no_trap(features: Map<Square, Ground>, from: Square) -> Bool {
+  not is_open(features, from)
+    or any heading in Heading.all { is_open_way(features, from, heading, 3) }
+}
+
+pub spec fn Wood.has_room(self, from: Square, heading: Heading, length: Int) -> Bool {
+  claim result == every squares in 1..=length {
+    from.moved(heading, squares) is some(ahead) and @ground(ahead) is :snow | :ice
+  }
+
+  is_open_way(@features, from, heading, length)
 }
 
 // Whether the tracker can get here from the gate in at most this many moves.
@@ -115,9 +144,13 @@ pub fn Wood.random_snow(self, edit rng: Rng) -> Square {
 }
 
 fn Wood.freeze_brook(edit self, edit rng: Rng) {
+  proved require every square: Square { is_open(@features, square) }
+
   middle = F64(grid.width / 2 + rng.between(-2, 6))
   (wide_phase, tight_phase) = (rng.float() * 6.0, rng.float() * 6.0)
   for square in grid.all_squares() {
+    invariant every other: Square { is_open(@features, other) }
+
     y = F64(square.y)
     center = middle + 4.5 * (y / 6.0 + wide_phase).sin() + 1.2 * (y / 2.5 + tight_phase).sin()
     if (F64(square.x) - center).abs() < 1.3 { @features[square] = :ice }
@@ -128,6 +161,36 @@ fn Wood.freeze_brook(edit self, edit rng: Rng) {
 // and no square is cut off.
 fn Wood.is_clear(self, square: Square) -> Bool {
   square.around(1).all(near => @ground(near) is :snow)
+}
+
+// Whether an animal could bound away from each open square near a new tree or thicket.
+fn leaves_room_to_run(features: Map<Square, Ground>, planted: Square) -> Bool {
+  claim if result {
+    every near: Square {
+      if grid.is_within(planted, near, 4) { is_no_trap(features, near) }
+    }
+  }
+
+  // A thicket reaches one square past its corner.
+  planted.around(Gait.run.squares + 1).all(near => {
+    not is_walkable(features, near)
+      or Heading.all.any(heading => can_bound(features, near, heading))
+  })
+}
+
+fn can_bound(features: Map<Square, Ground>, from: Square, heading: Heading) -> Bool {
+  claim result == is_open_way(features, from, heading, 3)
+
+  for squares in 1..=Gait.run.squares {
+    ahead = from.moved(heading, squares) else return false
+    if not is_walkable(features, ahead) { return false }
+  }
+
+  true
+}
+
+fn is_walkable(features: Map<Square, Ground>, square: Square) -> Bool {
+  (features.get(square) else :snow).is_walkable
 }
 
 fn Wood.try_thicket(edit self, corner: Square) {
@@ -147,16 +210,20 @@ fn Wood.try_thicket(edit self, corner: Square) {
       }
     }
 
+    var planted = copy @features
     for index, square in squares {
       invariant every other: Square {
-        @features.get(other)
-          == if squares[..index].has(other) { :brambles } else { (old @features).get(other) }
+        planted.get(other)
+          == if squares[..index].has(other) { :brambles } else { @features.get(other) }
       }
 
-      @features[square] = :brambles
+      planted[square] = :brambles
     }
 
-    @thickets.push(corner)
+    if leaves_room_to_run(planted, corner) {
+      @features = planted
+      @thickets.push(corner)
+    }
   }
 }
 
@@ -165,6 +232,8 @@ fn Wood.try_tree(edit self, square: Square, tree: Ground) {
   proved require is_inland(square)
 
   if @is_clear(square) and square.around(2).all(near => @ground(near) is not :brambles) {
-    @features[square] = tree
+    var planted = copy @features
+    planted[square] = tree
+    if leaves_room_to_run(planted, square) { @features = planted }
   }
 }
