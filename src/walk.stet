@@ -158,6 +158,9 @@ pub fn Walk.prints_here(self) -> List<Step> {
   claim is_true_note(@mystery.night.snow, @at, result)
   claim every step in result { snow.clarity(step, @now).is_readable }
 
+  // None is held back, so the one that she takes for the top print really is.
+  claim result == @mystery.night.snow.readable(@at, @now)
+
   @mystery.night.snow.readable(@at, @now)
 }
 
