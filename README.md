@@ -57,7 +57,6 @@ The proofs about the screen stop at which print, animal or verdict is chosen. Tu
 - That a fair night turns up for every wood's number, and that the guide's advice solves most nights.
 - Which squares you've seen.
 - All the keys, and what's on the screen: the letters and arrows, the prints' shapes, the color of a character that two prints share, and the panels. Both maps are compared, square by square, with a plain model of the night.
-
-Nothing checks the palette's shades or the verdicts' colors.
+- The verdicts' colors, and that nothing that you need on the map is the same color as its background, even on a terminal with 16 colors. Nothing checks that the shades are easy to tell apart.
 
 NOTES.md has the rules that the game must keep.

@@ -1,4 +1,5 @@
 // These compare every square that's drawn with what the night's list of steps says is there.
+import colors { ColorSupport }
 import ./mystery { Mystery }
 import ./plain
 import ./routes { route }
@@ -108,4 +109,32 @@ test "the replay shows each animal where it was, and the latest print on each sq
 
 test "the replay is true at its start, in the middle of the night and at dawn" {
   check_replay(1, each(0, 1, 150, 240))
+}
+
+// Returns the escape codes for a color on a terminal that has only these colors.
+fn shown_as(color: Color, support: ColorSupport) -> Text {
+  tui.format_runs([tui.Run { text: "x", style: Style { color } }], support)
+}
+
+test "no print, dent, tree or mark vanishes into its background on a terminal with fewer colors" {
+  support = each(ColorSupport.ansi16, ColorSupport.ansi256, ColorSupport.true_color)
+  var morning = Walk(Mystery.generate(1))
+  morning.mark(:startled)
+  expect morning.go(:east)
+  var tiles: List<Tile> = [known_tile(morning, wood.gate), known_tile(morning, morning.at)]
+  tiles.push(badge(truth_text(:startled), palette.truth))
+  steps = Animal.all.filter_map(animal => replay.latest_step(morning.mystery.night.snow, animal))
+  for background in [palette.lit_snow, palette.shaded_snow] {
+    for ground in Ground.all {
+      for surface in Clarity.all { tiles.push(ground_tile(ground, surface, background)) }
+    }
+
+    for step in steps {
+      tiles.extend([print_tile(step, false, background), trail_tile(step), animal_tile(step)])
+    }
+  }
+
+  for tile in tiles.filter(tile => tile.text != bare) {
+    expect shown_as(tile.style.color, support) != shown_as(tile.style.background, support)
+  }
 }

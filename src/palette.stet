@@ -1,4 +1,5 @@
-// The game's colors. Nothing is told by color alone, so it can be played without them.
+// The game's colors. Nothing that she needs is told by color alone, so it can be played without
+// them.
 import extra/tui { Color }
 import ./steps { Species }
 

@@ -20,7 +20,11 @@ fn Player.new(seed: u64, size: (Int, Int) = (80, 24)) -> Player {
 // Types these keys, and returns the text on the screen.
 fn Player.press(edit self, keys: Str) -> Text {
   @session.send_keys(keys)
-  @session.render((edit provider) => with ui.View = edit provider { show(edit @app) }).text()
+  @frame().text()
+}
+
+fn Player.frame(edit self) -> Frame {
+  @session.render((edit provider) => with ui.View = edit provider { show(edit @app) })
 }
 
 fn Player.go_to(edit self, target: Square) {
@@ -235,13 +239,13 @@ fn Player.mark_off_by(edit self, question: Question, squares: Int) {
   _ = @press(if question is :startled { "s" } else { "z" })
 }
 
-// How far off a mark is, and what the panel says of it.
-const outcomes: List<(Int, Text, Text)> = [
-  (1, "Found it!", "1 square off"),
-  (2, "Found it!", "2 squares off"),
-  (3, "Close.", "3 squares off"),
-  (5, "Close.", "5 squares off"),
-  (6, "Missed.", "6 squares off"),
+// How far off a mark is, what the panel says of it, and in what color.
+const outcomes: List<(Int, Text, Text, tui.Color)> = [
+  (1, "Found it!", "1 square off", :green),
+  (2, "Found it!", "2 squares off", :green),
+  (3, "Close.", "3 squares off", :yellow),
+  (5, "Close.", "5 squares off", :yellow),
+  (6, "Missed.", "6 squares off", :red),
 ]
 
 test "each verdict goes by its own mark, wherever she stands when she hands them in" {
@@ -258,6 +262,11 @@ test "each verdict goes by its own mark, wherever she stands when she hands them
   expect lines[4] == "{fright.2}, at {clock(solved.event(:startled).time)}"
   expect lines[6] == "where it sleeps" and lines[8] == bed.1
   expect lines[9] == "{bed.2}, at {clock(solved.event(:sleeping).time)}"
+
+  rows = player.frame().runs()
+  for (row, outcome) in [(3, fright), (8, bed)] {
+    expect rows[row].any(run => run.text.contains(outcome.1) and run.style.color == outcome.3)
+  }
 
   found = [fright, bed].count(outcome => outcome.0 <= 2)
   minutes = (player.app.walk.now - 7 * hour) / 60
