@@ -1,4 +1,4 @@
-// A hare or the deer. It wanders from one meal to the next, and goes home before dawn.
+// A hare or the deer. It wanders from one meal to the next, and sets off for home before dawn.
 import ./body { Body, World }
 import ./grid { Square }
 import ./steps { Animal, Time, hour, minute }
