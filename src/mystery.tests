@@ -1,3 +1,4 @@
+import ./plain
 import ./steps { minute }
 
 fn lived(seed: u64) -> Night {
@@ -23,6 +24,10 @@ test "most nights are fair, and some are refused though the fox was startled" {
   refused = nights.filter(night => Mystery.of(night) is none)
   expect refused.size < 100
   expect refused.any(night => night.events.any(event => answers(event, :startled)))
+}
+
+test "a chase whose creeping was on ice, or is trampled, isn't left to pass for the fright" {
+  expect plain.chases_show_creeping(Mystery.generate(each(254, 408, 2841)).night)
 }
 
 test "a mark beside the fox's thicket finds it, and a mark beside another doesn't" (seed: u64) {

@@ -36,3 +36,36 @@ pub fn ground_text(truth: Night, square: Square, now: Time) -> Text {
     }
   }
 }
+
+fn can_read_at_seven(truth: Night, step: Step) -> Bool {
+  readable(truth, step.to, 25_200).has(step)
+}
+
+// A stalk that led to a chase: when the fox sprang, and its steps before and after.
+pub data Hunt { sprang: Time, creeps: List<Step>, bounds: List<Step> }
+
+// This goes by the night's events, where the game goes by the fox's trail.
+pub fn hunts(truth: Night) -> List<Hunt> {
+  trail = truth.snow.steps.filter(step => step.animal is :fox)
+  var found = List<Hunt>()
+  for index, event in truth.events {
+    if event.happening is not :gave_chase { continue }
+    (began, ended) = (truth.events[index - 1], truth.events[index + 1])
+    expect began.happening is :began_stalk and ended.happening is :lost_hare
+    found.push(Hunt {
+      sprang: event.time,
+      creeps: trail.filter(step => began.time <= step.time < event.time),
+      bounds: trail.filter(step => event.time < step.time <= ended.time),
+    })
+  }
+
+  found
+}
+
+// Whether every chase with a bound to read at 7:00 has some of its own creeping to read too.
+pub fn chases_show_creeping(truth: Night) -> Bool {
+  hunts(truth).all(hunt => {
+    hunt.creeps.any(step => can_read_at_seven(truth, step))
+      or not hunt.bounds.any(step => can_read_at_seven(truth, step))
+  })
+}
