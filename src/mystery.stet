@@ -3,6 +3,7 @@ import random
 import ./events { Event }
 import ./grid { Square }
 import ./night { Night, dawn }
+import ./snow { Snow }
 import ./steps { Step }
 import ./wood
 
@@ -22,6 +23,9 @@ pub type Mystery { pub readonly night: Night, startle: Event, sleep: Event }
   claim is_fair(@night, :startled, @startle)
   claim is_fair(@night, :sleeping, @sleep)
 
+  // No chase can pass for the fright.
+  claim no_chase_misleads(@night.snow)
+
 spec fn is_fair(night: Night, question: Question, event: Event) -> Bool {
   night.events.has(event)
     and any step in night.snow.steps { is_evidence(night, question, event, step) }
@@ -39,7 +43,33 @@ spec fn is_evidence(night: Night, question: Question, event: Event, step: Step) 
     else => false
   }
 
-  step.animal is :fox and is_its_print and night.snow.readable(step.to, 7 * 3600).has(step)
+  is_its_print and is_fox_print_at_seven(night.snow, step)
+}
+
+spec fn is_fox_print_at_seven(lying: Snow, step: Step) -> Bool {
+  step.animal is :fox and lying.readable(step.to, 7 * 3600).has(step)
+}
+
+// Wherever she can read a bound of a chase, she can read some of the creeping that led to it.
+spec fn no_chase_misleads(lying: Snow) -> Bool {
+  every at, bound in lying.steps {
+    if bound.motive is :chasing and is_fox_print_at_seven(lying, bound) {
+      hunt_shows_creeping(lying, at)
+    }
+  }
+}
+
+// Whether one of the first `end` steps is a creep that can be read, since which the fox has only
+// hunted. An earlier stalk doesn't count, since the fox walks between hunts.
+spec fn hunt_shows_creeping(lying: Snow, end: Int) -> Bool {
+  any at, creep in lying.steps {
+    at < end
+      and creep.motive is :stalking
+      and is_fox_print_at_seven(lying, creep)
+      and every later, step in lying.steps {
+        if at < later < end and step.animal is :fox { step.motive is :stalking | :chasing }
+      }
+  }
 }
 
 fn answers(event: Event, question: Question) -> Bool {

@@ -113,3 +113,11 @@ test "the fox breaks into a run from a stalk when it chases, and from a walk whe
   expect frights
     == night.events.count(event => event.happening is :startled_by_deer | :startled_by_snow)
 }
+
+test "the fox walks before each stalk, so one hunt never runs into the next" (seed: u64) {
+  night = lived(seed)
+  trail = night.steps_of(:fox)
+  for event in night.events.filter(event => event.happening is :began_stalk) {
+    expect trail.last_where(step => step.time < event.time)?.motive == :roaming
+  }
+}
