@@ -95,23 +95,45 @@ fn fair_event(night: Night, question: Question) -> Event? {
 
   night.events.first_where(
     event => answers(event, question) and night.snow.steps.any(step => {
-      is_left_by(step, question, event) and night.snow.readable(step.to, dawn).has(step)
+      is_left_by(step, question, event) and can_read(night.snow, step)
     })
   )
 }
 
-// Returns none if either question would be unfair.
+fn can_read(lying: Snow, step: Step) -> Bool { lying.readable(step.to, dawn).has(step) }
+
+// Follows the fox's trail, looking for a chase that can be read though none of its stalk can.
+fn has_misleading_chase(lying: Snow) -> Bool {
+  claim result == not no_chase_misleads(lying)
+
+  var has_read_creeping = false
+  for at, step in lying.steps {
+    invariant has_read_creeping == hunt_shows_creeping(lying, at)
+
+    if step.animal is not :fox { continue }
+    match step.motive {
+      :stalking => if can_read(lying, step) { has_read_creeping = true }
+      :chasing => if not has_read_creeping and can_read(lying, step) { return true }
+      :roaming | :fleeing | :going_to_bed => has_read_creeping = false
+    }
+  }
+
+  false
+}
+
+// Returns none if either question would be unfair, or a chase could pass for the fright.
 pub fn Mystery.of(take night: Night) -> Mystery? {
   claim if result is some(mystery) {
     identical(mystery.night, old night)
   } else {
-    any question: Question {
+    not no_chase_misleads((old night).snow) or any question: Question {
       every event in (old night).events { not is_fair(old night, question, event) }
     }
   }
 
   startle = try fair_event(night, :startled)
   sleep = try fair_event(night, :sleeping)
+  if has_misleading_chase(night.snow) { return none }
   Mystery { night, startle, sleep }
 }
 

@@ -1,5 +1,5 @@
 import ./plain
-import ./steps { minute }
+import ./steps { clock, minute }
 
 fn lived(seed: u64) -> Night {
   var rng = random.new(seed)
@@ -28,6 +28,24 @@ test "most nights are fair, and some are refused though the fox was startled" {
 
 test "a chase whose creeping was on ice, or is trampled, isn't left to pass for the fright" {
   expect plain.chases_show_creeping(Mystery.generate(each(254, 408, 2841)).night)
+}
+
+test "a chase needs no creeping if it can't be read itself, and otherwise any one print of it" {
+  mystery = Mystery.generate(42)
+  truth = mystery.night
+  hunts = plain.hunts(truth)
+  lost = hunts.first_where(hunt => clock(hunt.sprang) == "3:22") else panic("none")
+  expect not (lost.creeps + lost.bounds).any(step => plain.can_read_at_seven(truth, step))
+
+  worn = hunts.first_where(hunt => clock(hunt.sprang) == "4:51") else panic("none")
+  expect worn.bounds.any(step => plain.can_read_at_seven(truth, step))
+  expect worn.creeps.last()?.to == Square { x: 39, y: 9 }
+  expect worn.creeps.last_items(4).map(step => plain.can_read_at_seven(truth, step))
+    == [true, true, true, false]
+
+  fright = mystery.event(:startled)
+  expect fright.place == Square { x: 38, y: 8 } and clock(fright.time) == "5:19"
+  expect mystery.event(:sleeping).place == Square { x: 15, y: 23 }
 }
 
 test "a mark beside the fox's thicket finds it, and a mark beside another doesn't" (seed: u64) {

@@ -37,7 +37,7 @@ pub fn ground_text(truth: Night, square: Square, now: Time) -> Text {
   }
 }
 
-fn can_read_at_seven(truth: Night, step: Step) -> Bool {
+pub fn can_read_at_seven(truth: Night, step: Step) -> Bool {
   readable(truth, step.to, 25_200).has(step)
 }
 
