@@ -48,6 +48,10 @@ test "a chase needs no creeping if it can't be read itself, and otherwise any on
   expect mystery.event(:sleeping).place == Square { x: 15, y: 23 }
 }
 
+test "a fright whose walking print is trampled isn't asked about" {
+  expect plain.fright_shows_walking(Mystery.generate(each(666, 577)).night)
+}
+
 test "a mark beside the fox's thicket finds it, and a mark beside another doesn't" (seed: u64) {
   mystery = Mystery.generate(seed)
   wood = mystery.night.snow.wood

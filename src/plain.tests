@@ -69,3 +69,10 @@ pub fn chases_show_creeping(truth: Night) -> Bool {
       or not hunt.bounds.any(step => can_read_at_seven(truth, step))
   })
 }
+
+// Whether the fox's last step before it first fled can be read at 7:00.
+pub fn fright_shows_walking(truth: Night) -> Bool {
+  trail = truth.snow.steps.filter(step => step.animal is :fox)
+  bolt = trail.find_where(step => step.motive is :fleeing) else return false
+  can_read_at_seven(truth, trail[bolt - 1])
+}
