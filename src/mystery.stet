@@ -20,6 +20,7 @@ pub type Verdict = found | close | missed
 
 pub type Mystery { pub readonly night: Night, startle: Event, sleep: Event }
   // The game asks only about events that left a print that's still readable when the walk begins.
+  // The fright has to have left two: the walk onto its square, and a bound from it.
   claim is_fair(@night, :startled, @startle)
   claim is_fair(@night, :sleeping, @sleep)
 
@@ -28,7 +29,21 @@ pub type Mystery { pub readonly night: Night, startle: Event, sleep: Event }
 
 spec fn is_fair(night: Night, question: Question, event: Event) -> Bool {
   night.events.has(event)
-    and any step in night.snow.steps { is_evidence(night, question, event, step) }
+    and (any step in night.snow.steps { is_evidence(night, question, event, step) })
+    and if question is :startled { shows_walk_up_to(night.snow, event) }
+}
+
+// Whether the fox's last step before the event was a walking one onto its square, and can be read.
+spec fn shows_walk_up_to(lying: Snow, event: Event) -> Bool {
+  any step in lying.steps {
+    step.time < event.time
+      and step.to == event.place
+      and step.motive.gait is :walk
+      and is_fox_print_at_seven(lying, step)
+      and every other in lying.steps {
+        if other.animal is :fox and other.time < event.time { other.time <= step.time }
+      }
+  }
 }
 
 // Whether the event is the one that's asked about, and left this print, which can be read at 7:00.
