@@ -108,11 +108,21 @@ fn fair_event(night: Night, question: Question) -> Event? {
     every event in night.events { not is_fair(night, question, event) }
   }
 
-  night.events.first_where(
-    event => answers(event, question) and night.snow.steps.any(step => {
-      is_left_by(step, question, event) and can_read(night.snow, step)
-    })
-  )
+  night.events.first_where(event => {
+    answers(event, question)
+      and night.snow.steps.any(step => {
+        is_left_by(step, question, event) and can_read(night.snow, step)
+      })
+      and (question is not :startled or can_read_walk_up_to(night.snow, event))
+  })
+}
+
+fn can_read_walk_up_to(lying: Snow, event: Event) -> Bool {
+  claim result == shows_walk_up_to(lying, event)
+
+  arrival =
+    lying.steps.last_where(step => step.animal is :fox and step.time < event.time) else return false
+  arrival.to == event.place and arrival.motive.gait is :walk and can_read(lying, arrival)
 }
 
 fn can_read(lying: Snow, step: Step) -> Bool { lying.readable(step.to, dawn).has(step) }
