@@ -162,7 +162,7 @@ pub fn Mystery.of(take night: Night) -> Mystery? {
   Mystery { night, startle, sleep }
 }
 
-// Lives one night after another until one is fair. About seven in ten are.
+// Lives one night after another until one is fair. About two in three are.
 pub fn Mystery.generate(seed: u64) -> Mystery {
   var rng = random.new(seed)
   loop {

@@ -52,6 +52,46 @@ test "a fright whose walking print is trampled isn't asked about" {
   expect plain.fright_shows_walking(Mystery.generate(each(666, 577)).night)
 }
 
+// Returns the first of this wood's nights that passes the test.
+fn first_night(seed: u64, is_kept: fn(Night) -> Bool) -> Night {
+  var rng = random.new(seed)
+  loop {
+    night = Night.live(edit rng)
+    if is_kept(night) { return night }
+  }
+}
+
+test "a wood's night is the first that's fair by the plain model" (seed: u64) {
+  expect Mystery.generate(seed).night.snow.steps == first_night(seed, plain.is_fair).snow.steps
+}
+
+// Whether the wood passes over a night that has a print for each answer, because it would mislead.
+fn skips_misleading_night(seed: u64) -> Bool {
+  kept = Mystery.generate(seed).night
+  expect plain.is_fair(kept)
+  kept.snow.steps != first_night(seed, plain.answers_left_prints).snow.steps
+}
+
+test "a wood whose night would mislead gets a fair one, and other woods keep theirs" {
+  for seed in [254, 408, 577, 666, 2841] { expect skips_misleading_night(u64(seed)) }
+  for seed in [15, 42] { expect not skips_misleading_night(u64(seed)) }
+}
+
+test "50 of the first thousand woods pass over a night that would mislead" {
+  set_time_limit(120s)
+  var skipping = List<Int>()
+  for seed in 0..1000 {
+    if skips_misleading_night(u64(seed)) { skipping.push(seed) }
+  }
+
+  expect skipping.size == 50 and skipping.first_items(5) == [114, 141, 144, 167, 183]
+}
+
+test "a night is kept though the deer isn't home by seven" {
+  truth = Mystery.generate(15).night
+  expect truth.snow.steps.last_where(step => step.animal is :deer)?.to == Square { x: 33, y: 1 }
+}
+
 test "a mark beside the fox's thicket finds it, and a mark beside another doesn't" (seed: u64) {
   mystery = Mystery.generate(seed)
   wood = mystery.night.snow.wood

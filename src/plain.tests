@@ -76,3 +76,20 @@ pub fn fright_shows_walking(truth: Night) -> Bool {
   bolt = trail.find_where(step => step.motive is :fleeing) else return false
   can_read_at_seven(truth, trail[bolt - 1])
 }
+
+// Whether a bound from the fright, and a step beside the bed, can be read at 7:00.
+pub fn answers_left_prints(truth: Night) -> Bool {
+  fright = truth.events.first_where(
+    event => event.happening is :startled_by_deer | :startled_by_snow
+  ) else return false
+  sleep = truth.events.first_where(event => event.happening is :fell_asleep) else return false
+  trail = truth.snow.steps.filter(step => step.animal is :fox)
+  bounds = trail.filter(step => step.motive is :fleeing and step.from == fright.place)
+  by_bed = trail.filter(step => step.motive is :going_to_bed and step.to.distance(sleep.place) == 1)
+  bounds.any(step => can_read_at_seven(truth, step))
+    and by_bed.any(step => can_read_at_seven(truth, step))
+}
+
+pub fn is_fair(truth: Night) -> Bool {
+  answers_left_prints(truth) and fright_shows_walking(truth) and chases_show_creeping(truth)
+}
