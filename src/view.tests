@@ -123,6 +123,56 @@ test "the close-up shows a pile as it is now, and not as she noted it" {
   expect player.app.walk.noted(square) == pile
 }
 
+const invitation = "Something has stepped here. Kneel to read it."
+const only_a_dent = "Only a dent. Too much snow has fallen to read it."
+
+// Returns the first paragraph of the panel, with its lines joined.
+fn underfoot_text(screen: Str) -> Text {
+  lines = panel(screen)
+  end = lines[1..].find_where(line => line.is_empty()) else panic("a gap follows it")
+  lines[1..=end].join(" ")
+}
+
+test "the panel says when a dent is past reading, and the legend explains it" {
+  var player = Player(2)
+  screen = player.press("ll")
+  expect underfoot_text(screen) == only_a_dent and not screen.contains("Kneel to read it")
+  lines = panel(screen)
+  expect lines[4..10] == [
+    "•  a dent, not yet read",
+    "·  a dent, past reading",
+    "f→ fox  h→ hare  d→ deer",
+    "F→ lies over other prints",
+    "## brambles   ~ ice",
+    "▟▙ pine      ▐▌ birch",
+  ]
+
+  expect lines.join(" ").contains("It's snowing. Prints from before 3:30 are past reading.")
+  expect lines.has("s? startled  not marked") and lines.has("z? sleeping  not marked")
+
+  before = player.app.walk.now
+  expect panel(player.press(" ")).join(" ").contains(only_a_dent)
+  expect player.app.walk.now == before + 30
+}
+
+test "the panel goes by the snow as it is now, and the map by her note" {
+  var player = Player(2)
+  expect underfoot_text(player.press("kkkyy")) == invitation
+  square = player.app.walk.at
+  print = player.app.walk.prints_here().last() else panic("she stands on one")
+  expect print.animal is :deer
+
+  for _ in 0..60 { _ = player.press("  ") }
+  screen = player.press("  ")
+  expect screen.contains("walking  7:31") and underfoot_text(screen) == invitation
+  later = player.press("  ")
+  expect later.contains("walking  7:31") and underfoot_text(later) == only_a_dent
+
+  note = "d{print.heading.arrow}"
+  expect player.press("l").contains("{note}@")
+  expect map.known_tile(player.app.walk, square).text == note
+}
+
 test "the clock and the panel keep up with her walk and her marks" {
   var player = Player(1)
   player.dawdle(8 * hour + 15 * minute)
