@@ -38,20 +38,28 @@ pub fn show(morning: Walk) {
 
 fn standing_view(morning: Walk) {
   ui.column(gap: 1, () => {
-    is_bare = morning.surface(morning.at) is :filled
-    ui.text(
-      if is_bare {
-        "No print underfoot. Find a line of dents, and kneel."
-      } else {
-        "Something has stepped here. Kneel to read it."
-      }
-    )
+    ui.text(underfoot(morning))
     ui.column(() => {
       for line in legend { ui.label(line, style: dim) }
     })
 
     ui.text(snowfall(morning.now))
   })
+}
+
+fn underfoot(morning: Walk) -> Str {
+  // She's asked to kneel just when there's a print to read, and told of a dent just when the top
+  // print is past reading but not yet gone.
+  claim (result == "Something has stepped here. Kneel to read it.")
+    == not morning.prints_here().is_empty()
+  claim (result == "Only a dent. Too much snow has fallen to read it.")
+    == (morning.surface(morning.at) is :dent)
+
+  if morning.surface(morning.at) is :filled {
+    "No print underfoot. Find a line of dents, and kneel."
+  } else {
+    "Something has stepped here. Kneel to read it."
+  }
 }
 
 fn snowfall(now: Time) -> Text {

@@ -173,6 +173,31 @@ test "the panel goes by the snow as it is now, and the map by her note" {
   expect map.known_tile(player.app.walk, square).text == note
 }
 
+test "as any print fills, the panel says what's underfoot and the legend has its sign" (
+  seed: u64,
+  choice: u16,
+) {
+  var player = Player(seed)
+  truth = copy player.app.walk.mystery.night
+  open = truth.snow.steps.filter(step => truth.snow.wood.ground(step.to).is_walkable)
+  square = open[choice % open.size].to
+  player.go_to(square)
+
+  // A dent lasts 40 minutes, so she can't miss it, and by noon every print is gone.
+  for time in 7 * hour..=12 * hour by 30 * minute {
+    player.dawdle(time)
+    screen = player.press("")
+    sign = plain.ground_text(truth, square, player.app.walk.now)
+    expect underfoot_text(screen) == match sign {
+      "• " => invitation
+      "· " => only_a_dent
+      else => "No print underfoot. Find a line of dents, and kneel."
+    }
+
+    expect sign.is_blank() or panel(screen)[4..10].any(line => line.contains(sign))
+  }
+}
+
 test "the clock and the panel keep up with her walk and her marks" {
   var player = Player(1)
   player.dawdle(8 * hour + 15 * minute)
