@@ -17,11 +17,14 @@ const ruler_cm = 14
 
 const legend = [
   "•  a dent, not yet read",
+  "·  a dent, past reading",
   "f→ fox  h→ hare  d→ deer",
   "F→ lies over other prints",
   "## brambles   ~ ice",
   "▟▙ pine      ▐▌ birch",
 ]
+
+const only_a_dent = "Only a dent. Too much snow has fallen to read it."
 
 const dim = Style { dim: true }
 
@@ -55,10 +58,10 @@ fn underfoot(morning: Walk) -> Str {
   claim (result == "Only a dent. Too much snow has fallen to read it.")
     == (morning.surface(morning.at) is :dent)
 
-  if morning.surface(morning.at) is :filled {
-    "No print underfoot. Find a line of dents, and kneel."
-  } else {
-    "Something has stepped here. Kneel to read it."
+  match morning.surface(morning.at) {
+    :crisp | :softened | :blurred => "Something has stepped here. Kneel to read it."
+    :dent => only_a_dent
+    :filled => "No print underfoot. Find a line of dents, and kneel."
   }
 }
 
@@ -92,11 +95,7 @@ fn why_empty(morning: Walk) -> Str {
     return "Bare ice takes no prints."
   }
 
-  if morning.surface(morning.at) is :dent {
-    "Only a dent. Too much snow has fallen to read it."
-  } else {
-    "Smooth snow."
-  }
+  if morning.surface(morning.at) is :dent { only_a_dent } else { "Smooth snow." }
 }
 
 fn describe(step: Step, layer: Str, now: Time) {
