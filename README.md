@@ -19,7 +19,7 @@ It needs a terminal with Unicode, of 80 by 24 or more. It can be played without 
 | `?` | open the field guide | the same |
 | `q` | quit | the same |
 
-The fox also runs when it hunts, and visits thickets that it doesn't sleep in. The field guide, which opens the game, says how to tell.
+The fox also runs when it hunts, and visits thickets that it doesn't sleep in. The field guide, which opens the game, says how to tell. Every night has the prints that you need for that at 7:00, when your walk begins, but that's promised for 7:00 alone. Snow goes on falling, and may fill a stalk before its chase, even before you can get there.
 
 ## What's proved
 **The night**
@@ -33,28 +33,32 @@ The fox also runs when it hunts, and visits thickets that it doesn't sleep in. T
 - A print that can't be read any more never becomes readable again, and no print fills before an older one. The walk's clock never goes back.
 
 **The questions**
-- Each question is about an event of that night, and a print that the event left can be read at 7:00, when your walk begins. For the fright that's a bound of the fleeing fox from the spot, and for its sleep a step beside its bed. A night is thrown away only if it lacks one of those.
-- You can walk from the gate to that print, and to every other open square, in 77 moves or fewer.
+- Each question is about an event of that night, whose prints can be read at 7:00, if only under others. For the fright those are the fox's last step before it, which is a walking one onto the spot, and a bound of the fleeing fox from there. For its sleep it's a step beside its bed.
+- If any bound of a chase can be read at 7:00, so can a creeping print that the fox made before it, with nothing but creeping and chasing in between.
+- A night is thrown away only if it breaks one of those two rules.
+- You can walk from the gate to those prints, and to every other open square, in 77 moves or fewer.
 
 **The walk**
 - You can move exactly when the next square is snow or ice. Walking a square takes 6 seconds, and kneeling or crawling takes 30.
 - Kneeling notes your square and the eight around it, and no others. A note holds exactly the prints that could be read when you first knelt by it, and never changes.
 - Where neither you nor a mark is in the way, the map shows the latest print that you noted on a square, or else the snow as it is now. A square that you haven't seen shows only fog, and a drifting flake hides nothing.
+- While you stand, the panel asks you to kneel and read exactly when your square has a print that can be read at that moment. It says "Only a dent" exactly when the top print is past reading but not yet gone. A print can still fill in the 30 seconds that kneeling takes.
 - In the close-up, a dot never belongs to a print if a later one was pressed there.
 
 **The replay**
 - Its snow at each moment has just the steps that your night had recorded by then. Each square shows the first of these that's on it: an answer that has been reached, an animal whose last step came down there, your mark, the latest print, or the ground.
 - A mark goes where you stand, and can't move once it's handed in. Its verdict reads "Found it!" within two squares of its event, "Close." within five, and otherwise "Missed." The number of squares off is measured from the mark.
 
-The proofs about the screen stop at which print, animal or verdict is chosen. Turning that into characters and colors, and putting those on the screen, is only tested. A proof also says nothing about a call that panics or never ends, such as one for a time near the end of a 64-bit number's range.
+The proofs about the screen stop at which print, animal, verdict or message is chosen. Turning that into characters and colors, and putting those on the screen, is only tested. A proof also says nothing about a call that panics or never ends, such as one for a time near the end of a 64-bit number's range.
 
 ## What's checked as it runs
 - That each new step is later than the last. The order of the prints rests on this.
 
 ## What's only tested
 - That the animals' trails are unbroken and avoid the trees, that each event is recorded where the fox was, that the fox and a hare both run when the replay tells of a chase, and that the fox is startled once and stays in its bed.
+- That the fox walks between hunts, so that the creeping before a chase is from that chase's own stalk.
 - That the bound which the fright left is the fox's first, and that you can reach it, and the step beside the bed, before they fill.
-- That a fair night turns up for every wood's number, and that the guide's advice solves most nights.
+- That a fair night turns up for every wood's number, that the wood keeps the first one, and that the guide's advice solves most nights.
 - Which squares you've seen.
 - All the keys, and what's on the screen: the letters and arrows, the prints' shapes, the color of a character that two prints share, and the panels. Both maps are compared, square by square, with a plain model of the night.
 - The verdicts' colors, and that nothing that you need on the map is the same color as its background, even on a terminal with 16 colors. Nothing checks that the shades are easy to tell apart.
