@@ -24,7 +24,7 @@ pub type Mystery { pub readonly night: Night, startle: Event, sleep: Event }
   claim is_fair(@night, :startled, @startle)
   claim is_fair(@night, :sleeping, @sleep)
 
-  // No chase can pass for the fright.
+  // Creeping is how she tells a chase from the fright.
   claim no_chase_misleads(@night.snow)
 
 spec fn is_fair(night: Night, question: Question, event: Event) -> Bool {
