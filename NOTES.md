@@ -13,6 +13,9 @@ None.
 7. When my walk begins, I can read both the walking print at the fright and a bound from that spot, and any chase that I can read has some creeping that I can read.
 8. A night is thrown away only if it's unfair by these rules.
 9. The panel never asks me to kneel for a print that's already past reading.
+10. The notebook shows exactly what I noted, however much snow has fallen since.
+11. Until I hand in, the notebook gives away nothing that I didn't read: no print that I haven't noted, no step's time or purpose, and not which hare it was.
+12. Using the notebook changes nothing but my marks, and after I hand in, not even those.
 
 ## Other rules
 - The night runs from 3:00 to 7:00, when the walk begins. The fox is startled once, by the deer or by snow falling from a pine, and never catches a hare.
@@ -24,7 +27,13 @@ None.
 - Ice and brambles take no prints, and the tracker leaves none. She can't enter a thicket or a tree's square.
 - Time passes only when she acts: 6 seconds to walk a square, and 30 to kneel or to crawl one. The walk has no time limit.
 - She sees six squares around her, as the crow flies. Kneeling notes the prints on her square and the eight around it, and her notes stay on the map after the prints have filled.
+- The notebook opens on the fox's page, with its cursor on her square. The cursor goes anywhere in the wood, and shows what `@` or a mark covers.
+- A page shows the latest print of its species in each note, even under another animal's. Noted snow with none is blank. The rest is as on the walk's map, but no flakes drift over it.
+- The notebook's panel gives the cursor's whole note on every page, as clear as it was when she noted it. A tree, a thicket or ice that she knelt by has an empty note.
+- In the replay, the notebook's map and clock are those of the moment when she handed in. Each noted print also gives its step's time and purpose, and the replay waits.
+- The message under the map is about her last action, so opening, closing or leafing through the notebook clears it.
+- On the walk a mark goes on her square. In the notebook it goes on the cursor's, which has to be snow or ice that she has seen.
 - A mark is found within 2 squares of the truth, close within 5, and otherwise missed. A diagonal counts as one square.
 - Marks can be moved until they're handed in, and both are needed for that. If they're on one square, only the fright's is drawn.
 - In the replay, an answer covers an animal on its square, and an animal covers a mark. Of animals that share a square, the fox is drawn over the deer, and the deer over a hare.
-- The next wood is the one with the next number. Nothing is saved.
+- The next wood is the one with the next number, and starts with an empty notebook. Nothing is saved.
