@@ -7,8 +7,8 @@ import ./guide
 import ./map
 import ./mystery { Question }
 import ./night
-import ./notebook
 import ./replay { Replay }
+import ./sidebar
 import ./steps { Time, clock, minute }
 import ./verdicts
 
@@ -77,7 +77,7 @@ fn walk_screen(app: App) {
     (edit frame) => map.draw(edit frame, morning.at, square => {
       map.with_flake(map.known_tile(morning, square), square, beat)
     }),
-    () => notebook.show(morning),
+    () => sidebar.show(morning),
   )
 
   ui.label(app.notice, style: bold)
