@@ -16,6 +16,9 @@ const kneel_time = 30
 pub const sight = 6
 const reach = 1
 
+// The prints that she read on one square, from the bottom up, and when she read them.
+pub data Note { time: Time, prints: List<Step> }
+
 pub type Walk {
   pub readonly mystery: Frozen<Mystery>,
   pub readonly at: Square = wood.gate,
@@ -23,10 +26,10 @@ pub type Walk {
   pub readonly is_kneeling: Bool = false,
   pub readonly marks: Map<Question, Square> = Map(),
   seen: Set<Square> = Set(),
-  // The prints that she has read on each square, from the bottom up. Snow can't fill these.
-  notes: Map<Square, List<Step>> = Map(),
+  // Snow can't fill these.
+  notes: Map<Square, Note> = Map(),
 }
-  claim every square, pile in @notes { is_true_note(@mystery.night.snow, square, pile) }
+  claim every square, note in @notes { is_true_note(@mystery.night.snow, square, note.prints) }
   claim every method { notes_follow(old @notes, self) }
 
   // Whatever she does, the night stays as it was, and the clock never goes back to unfill a print.
@@ -38,14 +41,16 @@ spec fn is_true_note(truth: Snow, square: Square, pile: [Step]) -> Bool {
 }
 
 // A note never changes. A new one is made from her knees, of her square or one next to it, and
-// holds exactly the prints that can be read there at that moment.
-spec fn notes_follow(before: Map<Square, List<Step>>, after: Walk) -> Bool {
+// holds the time and exactly the prints that can be read there at that moment.
+spec fn notes_follow(before: Map<Square, Note>, after: Walk) -> Bool {
   every square: Square {
     after.notes.get(square) == before.get(square)
       or (not before.has(square)
         and after.is_kneeling
         and grid.is_within(after.at, square, 1)
-        and after.notes.get(square) == after.mystery.night.snow.readable(square, after.now))
+        and after.notes.get(square) is some(note)
+        and note.time == after.now
+        and note.prints == after.mystery.night.snow.readable(square, after.now))
   }
 }
 
@@ -145,12 +150,19 @@ pub fn Walk.can_see(self, square: Square) -> Bool {
   @at.straight_distance(square) <= F64(sight) + 0.5
 }
 
-// Returns what her notebook has for this square, from the bottom up.
+// Returns none if she has never knelt by this square.
+pub fn Walk.note(self, square: Square) -> Note? {
+  claim result == @notes.get(square)
+
+  @notes.get(square)
+}
+
+// Returns the prints that she has noted on this square, from the bottom up.
 pub fn Walk.noted(self, square: Square) -> List<Step> {
   claim is_true_note(@mystery.night.snow, square, result)
-  claim if @notes.get(square) is some(pile) { result == pile } else { result.is_empty() }
+  claim if @notes.get(square) is some(note) { result == note.prints } else { result.is_empty() }
 
-  @notes.get(square) else []
+  @notes.get(square)?.prints else []
 }
 
 // Returns the prints that can still be read where she is, from the bottom up.
@@ -179,6 +191,8 @@ fn Walk.look(edit self) {
     invariant notes_follow(old @notes, self)
 
     // A second reading could only show less than the first.
-    if not @notes.has(square) { @notes[square] = @mystery.night.snow.readable(square, @now) }
+    if not @notes.has(square) {
+      @notes[square] = Note { time: @now, prints: @mystery.night.snow.readable(square, @now) }
+    }
   }
 }

@@ -81,6 +81,15 @@ test "kneeling notes her square and the eight around it, and no more" {
   expect walk.notes.all((square, _) => 11 <= square.x <= 13 and 27 <= square.y <= 29)
 }
 
+test "a note keeps the time when she first knelt by its square" {
+  var walk = Walk(Mystery.generate(1))
+  expect walk.note(wood.gate) is none
+  walk.kneel_or_stand()
+  expect walk.go(:east)
+  expect walk.note(wood.gate)?.time == dawn + 30
+  expect walk.note(Square { x: 14, y: 29 })?.time == dawn + 60
+}
+
 type Delay = Int where 0 <= it <= 4 * hour
 type Move = go(Heading) | kneel_or_stand | dawdle(minutes: u8)
 
@@ -90,7 +99,7 @@ test "her notes are what could be read when she first knelt by each square" (
   delay: Delay,
   moves: List<Move>,
 ) {
-  var walk = Walk(Mystery.generate(seed)), model = Map<Square, List<Step>>()
+  var walk = Walk(Mystery.generate(seed)), model = Map<Square, Note>()
   truth = copy walk.mystery.night
   prints = truth.snow.steps.filter(step => truth.snow.wood.ground(step.to) is :snow)
   walk.go_to(prints[first_print % prints.size].to)
@@ -104,7 +113,7 @@ test "her notes are what could be read when she first knelt by each square" (
 
     for square in [walk.at] + Heading.all.filter_map(heading => walk.at.moved(heading)) {
       if walk.is_kneeling and not model.has(square) {
-        model[square] = plain.readable(truth, square, walk.now)
+        model[square] = Note { time: walk.now, prints: plain.readable(truth, square, walk.now) }
       }
     }
 
