@@ -1,6 +1,7 @@
 // One sitting at the game, and what the player can do in it. This knows nothing about the screen.
 import ./grid { Heading }
 import ./mystery { Mystery, Question }
+import ./notebook { Notebook }
 import ./replay { Replay }
 import ./walk { Walk }
 
@@ -9,6 +10,8 @@ pub type App {
   pub readonly walk: Walk,
   // It's none until she hands in her marks.
   pub readonly replay: Replay? = none,
+  // It's none while it's closed.
+  pub readonly notebook: Notebook? = none,
   pub is_guide_open: Bool = true,
   // What came of her last action, if there's anything to say.
   pub readonly notice: Text = "",
@@ -60,6 +63,22 @@ pub fn App.hand_in(edit self) {
 // Works the replay's controls, which can't touch the walk.
 pub fn App.control_replay(edit self, control: fn(edit Replay, Mystery)) {
   if edit @replay is some(playback) { control(edit playback, @walk.mystery) }
+}
+
+pub fn App.open_or_close_notebook(edit self) {
+  claim @notebook == if old @notebook is none { Notebook { cursor: @walk.at } } else { none }
+  claim identical(@walk, old @walk) and @replay == old @replay
+
+  @notebook = if @notebook is none { Notebook { cursor: @walk.at } } else { none }
+  @notice = ""
+}
+
+// Works the notebook's controls, which can't touch the walk or the replay.
+pub fn App.control_notebook(edit self, control: fn(edit Notebook, Mystery)) {
+  claim identical(@walk, old @walk) and @replay == old @replay
+
+  if edit @notebook is some(book) { control(edit book, @walk.mystery) }
+  @notice = ""
 }
 
 pub fn App.next_wood(edit self) {

@@ -21,6 +21,7 @@ const keys = [
   ("arrows", "move. So do h j k l, and y u b n go diagonally"),
   ("space", "kneel, or stand up"),
   ("s  z", "mark this square: the fox was startled here, or sleeps here"),
+  ("o", "open or close your notebook, to study what you have noted"),
   ("enter", "hand in both marks, and watch the true night"),
 ]
 

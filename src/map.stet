@@ -3,6 +3,7 @@ import random
 import extra/tui { Color, Frame, Style }
 import ./grid { Square }
 import ./mystery { Question }
+import ./notebook { Notebook }
 import ./palette
 import ./replay { Replay }
 import ./snow { Clarity, Snow }
@@ -87,14 +88,16 @@ pub fn known_tile(morning: Walk, square: Square) -> Tile {
     result == Tile { text: "░░", style: Style { color: palette.mist, background: palette.dusk } }
   }
 
-  if square == morning.at {
-    return Tile {
-      text: "@ ",
-      style: Style { color: palette.ink, background: palette.tracker, bold: true },
-    }
-  }
+  covering_tile(morning, square) else uncovered_tile(morning, square)
+}
 
-  if mark_tile(morning, square) is some(tile) { return tile }
+// Returns her or a mark, if either is on this square.
+fn covering_tile(morning: Walk, square: Square) -> Tile? {
+  if square != morning.at { return mark_tile(morning, square) }
+  Tile { text: "@ ", style: Style { color: palette.ink, background: palette.tracker, bold: true } }
+}
+
+fn uncovered_tile(morning: Walk, square: Square) -> Tile {
   if not morning.has_seen(square) {
     return Tile { text: unseen, style: Style { color: palette.mist, background: palette.dusk } }
   }
@@ -103,6 +106,13 @@ pub fn known_tile(morning: Walk, square: Square) -> Tile {
   notes = morning.noted(square)
   if notes.last() is some(top) { return print_tile(top, notes.size > 1, background) }
   ground_tile(morning.mystery.night.snow.wood.ground(square), morning.surface(square), background)
+}
+
+// Returns this square as the open notebook shows it.
+pub fn notebook_tile(morning: Walk, book: Notebook, square: Square) -> Tile {
+  tile = uncovered_tile(morning, square)
+  if square == book.cursor { return badge(tile.text, palette.cursor) }
+  covering_tile(morning, square) else tile
 }
 
 // Adds any flake that's passing this square. Each beat they fall a row, and every other beat the

@@ -122,6 +122,7 @@ test "no print, dent, tree or mark vanishes into its background on a terminal wi
   morning.mark(:startled)
   expect morning.go(:east)
   var tiles: List<Tile> = [known_tile(morning, wood.gate), known_tile(morning, morning.at)]
+  tiles.push(notebook_tile(morning, Notebook { cursor: morning.at }, morning.at))
   tiles.push(badge(truth_text(:startled), palette.truth))
   steps = Animal.all.filter_map(animal => replay.latest_step(morning.mystery.night.snow, animal))
   for background in [palette.lit_snow, palette.shaded_snow] {

@@ -16,6 +16,7 @@ pub const pine = Color.rgb(24, 98, 66)
 pub const birch = Color.rgb(120, 116, 112)
 pub const brambles = Color.rgb(112, 52, 72)
 pub const tracker = Color.rgb(255, 205, 70)
+pub const cursor = Color.rgb(0, 132, 150)
 pub const mark = Color.rgb(124, 58, 176)
 pub const truth = Color.rgb(200, 24, 52)
 pub const ink = Color.rgb(20, 22, 34)

@@ -7,6 +7,7 @@ import ./guide
 import ./map
 import ./mystery { Question }
 import ./night
+import ./notebook { Notebook }
 import ./replay { Replay }
 import ./sidebar
 import ./steps { Time, clock, minute }
@@ -48,6 +49,9 @@ table key_for(question: Question) -> Key {
 pub fn show(edit app: App) {
   if app.is_guide_open {
     guide_screen(edit app)
+  } else if app.notebook is some(book) {
+    notebook_screen(app, book)
+    notebook_keys(edit app)
   } else if app.replay is some(playback) {
     replay_screen(app, playback)
     replay_keys(edit app)
@@ -83,7 +87,7 @@ fn walk_screen(app: App) {
   ui.label(app.notice, style: bold)
   posture = if morning.is_kneeling { "stand" } else { "kneel" }
   ui.label(
-    "arrows move  space {posture}  s startled  z sleeps  enter replay  ? guide  q quit",
+    "arrows move  space {posture}  s z mark  o notebook  enter replay  ? guide  q quit",
     style: dim,
   )
 }
@@ -99,6 +103,31 @@ fn walk_keys(edit app: App) {
 
   if ui.is_pressed(:char(' ')) { app.kneel_or_stand() }
   if ui.is_pressed(:enter) { app.hand_in() }
+  if ui.is_pressed(:char('o')) { app.open_or_close_notebook() }
+}
+
+fn notebook_screen(app: App, book: Notebook) {
+  morning = app.walk
+  title_bar(app.seed, "notebook", morning.now)
+  map_and_panel(
+    (edit frame) => map.draw(
+      edit frame,
+      book.cursor,
+      square => map.notebook_tile(morning, book, square),
+    ),
+    () => {},
+  )
+
+  ui.label(app.notice, style: bold)
+  ui.label("arrows move  o close  ? guide  q quit", style: dim)
+}
+
+fn notebook_keys(edit app: App) {
+  for (key, heading) in move_keys {
+    if ui.is_pressed(key) { app.control_notebook((edit book, _) => book.move(heading)) }
+  }
+
+  if ui.is_pressed(:char('o')) { app.open_or_close_notebook() }
 }
 
 fn replay_screen(app: App, playback: Replay) {

@@ -1,4 +1,5 @@
 // A Session runs the view with no terminal.
+import extra/tui { Run }
 import ./close_up
 import ./grid { Square }
 import ./mystery { Mystery }
@@ -411,6 +412,57 @@ test "any keys, at any size of screen, can be followed by quitting" (
   }
 
   expect not player.session.has_quit()
+  _ = player.press("q")
+  expect player.session.has_quit()
+}
+
+fn Player.cursor(self) -> (Int, Int) {
+  book = @app.notebook else panic("the notebook is closed")
+  (book.cursor.x, book.cursor.y)
+}
+
+// Returns the characters of a square and their style, as an 80 by 24 screen has them. Its map is 26
+// squares by 21, and keeps the cursor, or else her, as near the middle as it can.
+fn Player.drawn(edit self, x: Int, y: Int) -> Run {
+  focus = @app.notebook?.cursor else @app.walk.at
+  (column, row) = (2 * (x - (focus.x - 13).clamp(0, 22)), 1 + y - (focus.y - 10).clamp(0, 9))
+  cells = @frame().runs()[row].flat_map(run => run.text.char_list().map(char => (char, run.style)))
+  Run { text: "{cells[column].0}{cells[column + 1].0}", style: cells[column].1 }
+}
+
+fn Player.sees(edit self, x: Int, y: Int) -> Text { @drawn(x, y).text }
+
+test "the notebook opens and closes whether she stands or kneels, and space does nothing in it" {
+  var player = Player(2)
+  before = player.press(each("kk", "kk "))
+  expect before.contains("o notebook") and before.contains("q quit")
+  opened = player.press("o")
+  expect opened.lines()[0].contains("notebook") and player.cursor() == (12, 27)
+  expect player.press(" ") == opened and player.wait(20) == opened
+  expect player.press("hhkk o").count("@") == 1 and player.app.walk.at == Square { x: 12, y: 27 }
+  expect player.press("").lines()[0] == before.lines()[0]
+  expect player.press("o") == opened
+}
+
+test "the cursor crosses trees and fog, takes the map with it, and stops at the edge" {
+  var player = Player(2)
+  _ = player.press("ojbn")
+  expect player.cursor() == (12, 29) and player.sees(12, 29) != "@ "
+  _ = player.press("\x1b[A\x1b[A\x1b[C")
+  expect player.sees(13, 27) == "##" and player.sees(12, 29) == "@ "
+  expect player.drawn(13, 27).style.reverse and not player.drawn(12, 29).style.reverse
+
+  screen = player.press("u".repeat(40) + "l".repeat(40))
+  expect player.cursor() == (47, 0) and not screen.contains("@")
+  expect player.sees(47, 0) == "░░" and player.drawn(47, 0).style.reverse
+  expect not player.drawn(46, 0).style.reverse
+}
+
+test "the guide names the notebook and closes back to it, and q quits from it" {
+  var player = Player(2)
+  opened = player.press("okk")
+  expect player.press("?ko").contains("o       open or close your notebook")
+  expect player.press(each("?", "\r", " ")) == opened
   _ = player.press("q")
   expect player.session.has_quit()
 }
