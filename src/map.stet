@@ -7,7 +7,7 @@ import ./notebook { Notebook }
 import ./palette
 import ./replay { Replay }
 import ./snow { Clarity, Snow }
-import ./steps { Animal, Species, Step, Time }
+import ./steps { Animal, Gait, Species, Step, Time }
 import ./walk { Walk }
 import ./wood { Ground }
 
@@ -15,6 +15,7 @@ pub data Tile { text: Text, style: Style }
 
 const unseen = "░░"
 const bare = "  "
+const fog = Tile { text: unseen, style: Style { color: palette.mist, background: palette.dusk } }
 
 // The share of squares that have a flake over them at any moment.
 const flake_density = 0.02
@@ -88,7 +89,13 @@ pub fn known_tile(morning: Walk, square: Square) -> Tile {
     result == Tile { text: "░░", style: Style { color: palette.mist, background: palette.dusk } }
   }
 
-  covering_tile(morning, square) else uncovered_tile(morning, square)
+  if covering_tile(morning, square) is some(tile) { return tile }
+  if not morning.has_seen(square) { return fog }
+
+  background = light_on(morning, square)
+  notes = morning.noted(square)
+  if notes.last() is some(top) { return print_tile(top, notes.size > 1, background) }
+  ground_tile(morning.mystery.night.snow.wood.ground(square), morning.surface(square), background)
 }
 
 // Returns her or a mark, if either is on this square.
@@ -97,22 +104,71 @@ fn covering_tile(morning: Walk, square: Square) -> Tile? {
   Tile { text: "@ ", style: Style { color: palette.ink, background: palette.tracker, bold: true } }
 }
 
-fn uncovered_tile(morning: Walk, square: Square) -> Tile {
-  if not morning.has_seen(square) {
-    return Tile { text: unseen, style: Style { color: palette.mist, background: palette.dusk } }
-  }
-
-  background = if morning.can_see(square) { palette.lit_snow } else { palette.shaded_snow }
-  notes = morning.noted(square)
-  if notes.last() is some(top) { return print_tile(top, notes.size > 1, background) }
-  ground_tile(morning.mystery.night.snow.wood.ground(square), morning.surface(square), background)
+fn light_on(morning: Walk, square: Square) -> Color {
+  if morning.can_see(square) { palette.lit_snow } else { palette.shaded_snow }
 }
 
 // Returns this square as the open notebook shows it.
 pub fn notebook_tile(morning: Walk, book: Notebook, square: Square) -> Tile {
-  tile = uncovered_tile(morning, square)
+  // She and the marks cover the page as they do the walk's map, except under the cursor.
+  spec on_page = page_tile(morning, book.page, square)
+  claim if square == book.cursor {
+    result.text == on_page.text and result.style.reverse
+  } else if square == morning.at {
+    result.text == "@ "
+  } else if is_marked(morning, square) {
+    shows_mark(result, morning, square)
+  } else {
+    result == on_page
+  }
+
+  tile = page_tile(morning, book.page, square)
   if square == book.cursor { return badge(tile.text, palette.cursor) }
   covering_tile(morning, square) else tile
+}
+
+fn page_tile(morning: Walk, page: Species, square: Square) -> Tile {
+  // A noted square shows the latest print of this species in its note, or else ground with no dent.
+  // The snow as it is now shows only where she has no note.
+  spec truth = morning.mystery.night.snow
+  spec of_page = morning.noted(square).filter(step => step.animal.species == page)
+  claim if not morning.has_seen(square) {
+    result == Tile { text: "░░", style: Style { color: palette.mist, background: palette.dusk } }
+  } else if morning.note(square) is none {
+    shows_ground(result, truth, square, morning.now)
+  } else if of_page.is_empty() {
+    result == ground_tile(truth.wood.ground(square), :filled, result.style.background)
+  } else {
+    any step in of_page {
+      is_latest(step, of_page)
+        and result == stride_tile(step, of_page.size > 1, result.style.background)
+    }
+  }
+
+  if not morning.has_seen(square) { return fog }
+
+  ground = morning.mystery.night.snow.wood.ground(square)
+  background = light_on(morning, square)
+  note = morning.note(square) else return ground_tile(ground, morning.surface(square), background)
+  prints = note.prints.filter(step => step.animal.species == page)
+  if prints.last() is some(latest) { return stride_tile(latest, prints.size > 1, background) }
+  ground_tile(ground, :filled, background)
+}
+
+// On a page, a print is its stride's letter and its heading. A capital says that the note has more
+// prints of the same species.
+fn stride_tile(latest: Step, has_others: Bool, background: Color) -> Tile {
+  initial = stride_letter(latest.motive.gait)
+  Tile {
+    text: "{if has_others { initial.upper_ascii() } else { initial }}{latest.heading.arrow}",
+    style: Style { color: palette.of_species(latest.animal.species), background, bold: true },
+  }
+}
+
+table stride_letter(gait: Gait) -> Str {
+  :creep => "c"
+  :walk  => "w"
+  :run   => "r"
 }
 
 // Adds any flake that's passing this square. Each beat they fall a row, and every other beat the

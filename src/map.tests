@@ -62,6 +62,40 @@ test "her map shows the latest print of each note, and elsewhere the snow as it 
   }
 }
 
+type Hours = Int where 0 <= it <= 5
+
+test "each page shows its species' latest print in each note, however much snow has fallen since" (
+  seed: u64,
+  hours_waited: Hours,
+) {
+  var morning = Walk(Mystery.generate(seed)), noted_at = Map<Square, Time>()
+  truth = copy morning.mystery.night
+  piles = grid.all_squares().filter(square => plain.readable(truth, square, 7 * hour).size > 1)
+  for stop in piles.first_items(12) {
+    morning.go_to(stop)
+    morning.kneel_or_stand()
+    for square in stop.around(1) { _ = noted_at.get_or_insert(square, morning.now) }
+    morning.kneel_or_stand()
+  }
+
+  while morning.now < (7 + hours_waited) * hour { morning.kneel_or_stand() }
+
+  for page in Species.all {
+    book = Notebook { cursor: morning.at, page }
+    for square, text in drawn(square => notebook_tile(morning, book, square)) {
+      expect notebook_tile(morning, book, square).style.reverse == (square == book.cursor)
+      expect text
+        == if noted_at.get(square) is some(time) {
+          plain.page_text(truth, page, square, time)
+        } else if morning.has_seen(square) {
+          plain.ground_text(truth, square, morning.now)
+        } else {
+          "░░"
+        }
+    }
+  }
+}
+
 type Minutes = Int where 0 <= it <= 240
 
 // Compares a minute of the replay with the night. Her marks are on the gate and east of it.
@@ -132,6 +166,7 @@ test "no print, dent, tree or mark vanishes into its background on a terminal wi
 
     for step in steps {
       tiles.extend([print_tile(step, false, background), trail_tile(step), animal_tile(step)])
+      tiles.push(stride_tile(step, false, background))
     }
   }
 

@@ -2,7 +2,7 @@
 // the game with. The numbers come from NOTES.md, and nothing here asks the snow about its piles.
 import ./grid { Square }
 import ./night { Night }
-import ./steps { Step, Time }
+import ./steps { Species, Step, Time }
 
 // Returns the steps that have left a print on this square by now, from the earliest to the latest.
 fn prints_made(truth: Night, square: Square, now: Time) -> List<Step> {
@@ -35,6 +35,17 @@ pub fn ground_text(truth: Night, square: Square, now: Time) -> Text {
       }
     }
   }
+}
+
+// Returns how a page of the notebook shows a square that she noted at this time. It tells the
+// stride by its length, as she would.
+pub fn page_text(truth: Night, page: Species, square: Square, noted_at: Time) -> Text {
+  if truth.snow.wood.ground(square) is not :snow { return ground_text(truth, square, noted_at) }
+  prints = readable(truth, square, noted_at).filter(step => step.animal.species == page)
+  latest = prints.max_by(step => step.time) else return "  "
+  percent = 100 * latest.stride_cm() / page.walking_stride_cm
+  letters = if percent < 75 { "cC" } else if percent < 200 { "wW" } else { "rR" }
+  "{letters.char_list()[if prints.size > 1 { 1 } else { 0 }]}{latest.heading.arrow}"
 }
 
 pub fn can_read_at_seven(truth: Night, step: Step) -> Bool {

@@ -10,7 +10,7 @@ import ./night
 import ./notebook { Notebook }
 import ./replay { Replay }
 import ./sidebar
-import ./steps { Time, clock, minute }
+import ./steps { Species, Time, clock, minute }
 import ./verdicts
 
 const move_keys: List<(Key, Heading)> = [
@@ -43,6 +43,12 @@ const dim = Style { dim: true }
 table key_for(question: Question) -> Key {
   :startled => :char('s')
   :sleeping => :char('z')
+}
+
+table page_name(page: Species) -> Str {
+  :fox  => "the fox's page"
+  :hare => "the hares' page"
+  :deer => "the deer's page"
 }
 
 // This runs again after every key or timer, so it changes the state only inside a handler.
@@ -108,7 +114,7 @@ fn walk_keys(edit app: App) {
 
 fn notebook_screen(app: App, book: Notebook) {
   morning = app.walk
-  title_bar(app.seed, "notebook", morning.now)
+  title_bar(app.seed, "notebook, {page_name(book.page)}", morning.now)
   map_and_panel(
     (edit frame) => map.draw(
       edit frame,
@@ -119,7 +125,7 @@ fn notebook_screen(app: App, book: Notebook) {
   )
 
   ui.label(app.notice, style: bold)
-  ui.label("arrows move  o close  ? guide  q quit", style: dim)
+  ui.label("arrows move  p page  o close  ? guide  q quit", style: dim)
 }
 
 fn notebook_keys(edit app: App) {
@@ -127,6 +133,7 @@ fn notebook_keys(edit app: App) {
     if ui.is_pressed(key) { app.control_notebook((edit book, _) => book.move(heading)) }
   }
 
+  if ui.is_pressed(:char('p')) { app.control_notebook((edit book, _) => book.turn_page()) }
   if ui.is_pressed(:char('o')) { app.open_or_close_notebook() }
 }
 

@@ -466,3 +466,28 @@ test "the guide names the notebook and closes back to it, and q quits from it" {
   _ = player.press("q")
   expect player.session.has_quit()
 }
+
+test "p turns the pages round, the cursor stays put, and the notebook reopens on the fox's" {
+  var player = Player(18_446_744_073_709_551_615)
+  _ = player.press("okk")
+  for page in ["hares'", "deer's", "fox's", "hares'"] {
+    expect player.press("p").lines()[0].ends_with("notebook, the {page} page  7:00")
+    expect player.cursor() == (12, 27)
+  }
+
+  expect player.press("oo").contains("the fox's page") and player.cursor() == (12, 29)
+}
+
+test "a page shows a print that lies under another animal's" {
+  var player = Player(266)
+  _ = player.press("kkkkkkkyyyy o")
+  expect player.cursor() == (8, 18) and player.sees(8, 18) == "r↙"
+  _ = player.press("p")
+  expect player.sees(8, 18) == "w↖"
+}
+
+test "the fox's page tells creeping from walking" {
+  var player = Player(19)
+  _ = player.press("kkk o")
+  expect [11, 12, 13].map(x => player.sees(x, 26)) == ["c←", "c←", "w←"]
+}
