@@ -1,7 +1,8 @@
-// The panel beside the map during the walk.
+// The panel beside the map during the walk, and in the notebook.
 import extra/term_ui as ui
 import extra/tui { Run, Style }
 import ./close_up
+import ./grid { Square }
 import ./map
 import ./mystery { Question }
 import ./night
@@ -24,6 +25,8 @@ const legend = [
   "▟▙ pine      ▐▌ birch",
 ]
 
+const page_legend = ["c creep  w walk  r run", "C W R  several of its kind"]
+
 const only_a_dent = "Only a dent. Too much snow has fallen to read it."
 
 const dim = Style { dim: true }
@@ -31,6 +34,24 @@ const dim = Style { dim: true }
 pub fn show(morning: Walk) {
   if morning.is_kneeling { kneeling_view(morning) } else { standing_view(morning) }
   ui.spacer()
+  marks_view(morning)
+}
+
+pub fn show_note(morning: Walk, square: Square) {
+  if morning.note(square) is some(note) {
+    ui.label("Noted at {clock(note.time)}")
+    pile_view(note.prints, note.time)
+    if note.prints.is_empty() { ui.label("Nothing to read.") }
+  } else {
+    ui.label("Not noted.")
+  }
+
+  ui.spacer()
+  for line in page_legend { ui.label(line, style: dim) }
+  marks_view(morning)
+}
+
+fn marks_view(morning: Walk) {
   for question in Question.all {
     ui.label(
       "{map.mark_text(question)} {question.name.pad_end(9)} {if morning.marks.has(question) { "marked" } else { "not marked" }}",
@@ -76,17 +97,15 @@ expect snowfall(night.dawn + snow.readable_time).starts_with("No print")
 
 fn kneeling_view(morning: Walk) {
   pile = morning.prints_here()
-  ui.canvas(
-    height: :fixed(picture_rows),
-    (edit frame) => close_up.draw(edit frame, pile, morning.now),
-  )
+  pile_view(pile, morning.now)
   if pile.is_empty() { ui.text(why_empty(morning)) }
+}
+
+// Shows these prints, which go from the bottom up, as they look from her knees at this time.
+fn pile_view(pile: [Step], time: Time) {
+  ui.canvas(height: :fixed(picture_rows), (edit frame) => close_up.draw(edit frame, pile, time))
   for depth, step in pile.reversed() {
-    describe(
-      step,
-      if pile.size == 1 { "" } else if depth == 0 { "top: " } else { "under: " },
-      morning.now,
-    )
+    describe(step, if pile.size == 1 { "" } else if depth == 0 { "top: " } else { "under: " }, time)
   }
 }
 

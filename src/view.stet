@@ -121,7 +121,7 @@ fn notebook_screen(app: App, book: Notebook) {
       book.cursor,
       square => map.notebook_tile(morning, book, square),
     ),
-    () => {},
+    () => sidebar.show_note(morning, book.cursor),
   )
 
   ui.label(app.notice, style: bold)

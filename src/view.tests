@@ -491,3 +491,92 @@ test "the fox's page tells creeping from walking" {
   _ = player.press("kkk o")
   expect [11, 12, 13].map(x => player.sees(x, 26)) == ["c←", "c←", "w←"]
 }
+
+// Returns the lines of the notebook's panel that come under the close-up, without their rulers.
+fn listed(screen: Str) -> List<Text> {
+  lines = panel(screen)[11..].map(line => Text(line.replace("━", "").trim()))
+  copy lines[..lines.find_where(line => line.is_empty() or line.starts_with("c creep")) else 0]
+}
+
+test "the panel gives the cursor's whole note on every page" {
+  var player = Player(2)
+  opened = player.press("kkkyy o")
+  expect opened.contains("page  7:01") and player.cursor() == (10, 24)
+  expect player.sees(10, 24) == "  " and player.sees(10, 23) == "w↖" and player.sees(11, 24) == "w↖"
+  expect panel(opened)[1] == "Noted at 7:01" and listed(opened) == ["deer → blurred", "64 cm"]
+
+  beside = player.press("l")
+  expect player.sees(10, 24) == "@ "
+  expect listed(beside) == ["top: fox ↖ crisp", "44 cm", "under: deer → blurred", "63 cm"]
+  expect panel(player.press("p"))[1..] == panel(beside)[1..]
+  expect player.sees(10, 23) == "  " and player.sees(11, 24) == "  "
+  expect not player.press("").lines()[1..22].any(line => line.first_bytes(52).contains("w"))
+  _ = player.press("p")
+  expect player.sees(11, 24) == "w→"
+
+  empty = player.press("k")
+  expect player.sees(11, 23) == "  "
+  expect panel(empty)[1] == "Noted at 7:01" and listed(empty) == ["Nothing to read."]
+  unnoted = player.press("k")
+  expect panel(unnoted)[1] == "Not noted." and listed(unnoted).is_empty()
+  expect player.press("o").contains("kneeling  7:01")
+  expect player.app.walk.at == Square { x: 10, y: 24 } and player.sees(11, 23) == "· "
+}
+
+test "a note stays as it was, though its prints have filled" {
+  var player = Player(2)
+  (under_her, beside) = (panel(player.press("kkkyy o")), panel(player.press("l")))
+  later = player.press("ppkko" + " ".repeat(160))
+  expect later.contains("kneeling  7:41") and later.contains("Only a dent.")
+  reopened = player.press("o")
+  expect reopened.contains("the fox's page  7:41") and panel(reopened)[1..] == under_her[1..]
+  expect panel(player.press("l"))[1..] == beside[1..]
+}
+
+// In wood 42, this takes her to (38, 8), where she kneels and opens the notebook.
+const to_the_crossing = "l".repeat(4) + "u".repeat(11) + "l" + "u".repeat(10) + " o"
+
+test "a pile of three fits beside the legend, and gives no step's time or purpose" {
+  var player = Player(42)
+  expect player.press(to_the_crossing).contains("page  7:03") and player.cursor() == (38, 8)
+  expect player.sees(38, 8) == "W↖" and player.sees(37, 7) == "W↙" and player.sees(39, 9) == "w↖"
+  _ = player.press("o")
+  expect player.sees(39, 9) == "H↙"
+  _ = player.press("op")
+  expect player.sees(39, 9) == "W↙"
+
+  screen = player.press("n")
+  expect listed(screen) == [
+    "top: hare ↙ crisp",
+    "61 cm",
+    "under: fox ↖ softened",
+    "42 cm",
+    "under: hare ↑ softened",
+    "173 cm",
+  ]
+
+  expect panel(screen)[17..22] == [
+    "",
+    "c creep  w walk  r run",
+    "C W R  several of its kind",
+    "s? startled  not marked",
+    "z? sleeping  not marked",
+  ]
+}
+
+test "a note shows just what kneeling showed, at any time afterward" (
+  seed: u64,
+  choice: u16,
+  minutes: u8,
+) {
+  var player = Player(seed)
+  truth = copy player.app.walk.mystery.night
+  prints =
+    grid.all_squares().filter(square => not plain.readable(truth, square, 8 * hour).is_empty())
+  player.go_to(prints[choice % prints.size])
+  kneeling = panel(player.press(" "))
+  noted_at = player.app.walk.now
+  player.dawdle(noted_at + Int(minutes) * minute)
+  note = panel(player.press("o"))
+  expect note[1] == "Noted at {clock(noted_at)}" and note[2..18] == kneeling[1..17]
+}
