@@ -41,10 +41,26 @@ pub fn App.kneel_or_stand(edit self) {
 pub fn App.mark(edit self, question: Question) {
   // Nobody moves a mark after seeing the answer.
   claim if old @replay is not none { identical(self, old self) }
-  claim if old @replay is none { @walk.marks.get(question) == @walk.at }
+
+  // A mark goes where she stands, or in the notebook on any open ground that she has seen.
+  claim if old @replay is none {
+    if @notebook is not some(book) {
+      @walk.marks.get(question) == @walk.at
+    } else if (old @walk).has_seen_open_ground(book.cursor) {
+      @walk.marks.get(question) == book.cursor
+    } else {
+      identical(@walk, old @walk)
+    }
+  }
 
   if @replay is not none { return }
-  @walk.mark(question)
+  square = @notebook?.cursor else @walk.at
+  if @notebook is not none and not @walk.has_seen_open_ground(square) {
+    @notice = "Mark open ground that you have seen."
+    return
+  }
+
+  @walk.mark(question, square)
   @notice = "Marked {question.text}."
   if @walk.unmarked() is none { @notice += " Press Enter when you're sure of both." }
 }
@@ -56,7 +72,7 @@ pub fn App.hand_in(edit self) {
   if @walk.unmarked() is some(question) {
     @notice = "First mark {question.text}."
   } else {
-    @replay = Replay()
+    (@replay, @notebook) = (Replay(), none)
   }
 }
 

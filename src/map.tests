@@ -101,9 +101,9 @@ type Minutes = Int where 0 <= it <= 240
 // Compares a minute of the replay with the night. Her marks are on the gate and east of it.
 fn check_replay(seed: u64, minutes: Minutes) {
   var morning = Walk(Mystery.generate(seed)), playback = Replay()
-  morning.mark(:startled)
+  morning.mark(:startled, morning.at)
   expect morning.go(:east)
-  morning.mark(:sleeping)
+  morning.mark(:sleeping, morning.at)
   now = 3 * hour + minutes * minute
   playback.seek(now)
 
@@ -153,7 +153,7 @@ fn shown_as(color: Color, support: ColorSupport) -> Text {
 test "no print, dent, tree or mark vanishes into its background on a terminal with fewer colors" {
   support = each(ColorSupport.ansi16, ColorSupport.ansi256, ColorSupport.true_color)
   var morning = Walk(Mystery.generate(1))
-  morning.mark(:startled)
+  morning.mark(:startled, morning.at)
   expect morning.go(:east)
   var tiles: List<Tile> = [known_tile(morning, wood.gate), known_tile(morning, morning.at)]
   tiles.push(notebook_tile(morning, Notebook { cursor: morning.at }, morning.at))

@@ -103,13 +103,17 @@ fn walk_keys(edit app: App) {
     if ui.is_pressed(key) { app.go(heading) }
   }
 
+  if ui.is_pressed(:char(' ')) { app.kneel_or_stand() }
+  if ui.is_pressed(:char('o')) { app.open_or_close_notebook() }
+  marking_keys(edit app)
+}
+
+fn marking_keys(edit app: App) {
   for question in Question.all {
     if ui.is_pressed(key_for(question)) { app.mark(question) }
   }
 
-  if ui.is_pressed(:char(' ')) { app.kneel_or_stand() }
   if ui.is_pressed(:enter) { app.hand_in() }
-  if ui.is_pressed(:char('o')) { app.open_or_close_notebook() }
 }
 
 fn notebook_screen(app: App, book: Notebook) {
@@ -125,7 +129,7 @@ fn notebook_screen(app: App, book: Notebook) {
   )
 
   ui.label(app.notice, style: bold)
-  ui.label("arrows move  p page  o close  ? guide  q quit", style: dim)
+  ui.label("arrows move  p page  s z mark  enter replay  o close  ? guide  q quit", style: dim)
 }
 
 fn notebook_keys(edit app: App) {
@@ -135,6 +139,7 @@ fn notebook_keys(edit app: App) {
 
   if ui.is_pressed(:char('p')) { app.control_notebook((edit book, _) => book.turn_page()) }
   if ui.is_pressed(:char('o')) { app.open_or_close_notebook() }
+  marking_keys(edit app)
 }
 
 fn replay_screen(app: App, playback: Replay) {

@@ -580,3 +580,53 @@ test "a note shows just what kneeling showed, at any time afterward" (
   note = panel(player.press("o"))
   expect note[1] == "Noted at {clock(noted_at)}" and note[2..18] == kneeling[1..17]
 }
+
+const not_open_ground = "Mark open ground that you have seen."
+
+test "the notebook marks only open ground that she has seen" {
+  var player = Player(2)
+  unseen = grid.all_squares().filter(square => not player.app.walk.has_seen(square))
+  _ = player.press("oj")
+  expect player.cursor() == (12, 29)
+  expect player.press("kks").contains("Marked where the fox was startled.")
+  refused = player.press("\r")
+  expect refused.contains("the fox's page") and refused.contains("First mark where it sleeps.")
+  expect player.press("lz").contains(not_open_ground) and player.sees(13, 27) == "##"
+  expect player.sees(12, 27) == "s?"
+  expect not player.press("k".repeat(20)).contains(not_open_ground)
+  expect player.press("z").contains(not_open_ground) and player.sees(13, 7) == "░░"
+  expect player.press("s").contains(not_open_ground)
+
+  closed = player.press("o")
+  expect closed.contains("walking  7:00") and not closed.contains(not_open_ground)
+  expect player.app.walk.at == wood.gate
+  expect player.app.walk.marks == Map.of_pairs([(Question.startled, Square { x: 12, y: 27 })])
+  expect grid.all_squares().filter(square => not player.app.walk.has_seen(square)) == unseen
+}
+
+test "the notebook can mark ice that's out of sight now, but no tree" {
+  var player = Player(42)
+  _ = player.press(to_the_crossing)
+  morning = copy player.app.walk
+  ground = each(wood.Ground.all)
+  square = grid.all_squares().first_where(at => {
+    morning.mystery.night.snow.wood.ground(at) == ground
+      and morning.has_seen(at)
+      and not morning.can_see(at)
+  }) else panic("none")
+
+  screen = player.press(
+    "h".repeat(48) + "k".repeat(30) + "l".repeat(square.x) + "j".repeat(square.y) + "z"
+  )
+  expect player.app.walk.marks.get(:sleeping) == if ground is :snow | :ice { square } else { none }
+  expect screen.contains(not_open_ground) == (ground is not :snow | :ice)
+}
+
+test "a mark covers a print except under the cursor, and handing in closes the notebook" {
+  var player = Player(42)
+  expect player.press(to_the_crossing + "nsz").contains("Press Enter when you're sure of both.")
+  expect player.sees(39, 9) == "w↖"
+  _ = player.press("l")
+  expect player.sees(39, 9) == "s?"
+  expect player.press("\r").contains("the night  3:00") and player.app.notebook is none
+}

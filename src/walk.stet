@@ -106,16 +106,17 @@ pub fn Walk.kneel_or_stand(edit self) {
   @look()
 }
 
-// Puts this question's mark where she is, moving it if it was elsewhere.
-pub fn Walk.mark(edit self, question: Question) {
-  claim @marks.get(question) == @at
+// Puts this question's mark on the square, moving it if it was elsewhere.
+pub fn Walk.mark(edit self, question: Question, square: Square) {
+  proved require square == @at or @has_seen_open_ground(square)
+  claim @marks.get(question) == square
   claim every other: Question {
     other == question or @marks.get(other) == (old @marks).get(other)
   }
 
   claim identical(self, Walk { ..old self, marks: @marks })
 
-  @marks[question] = @at
+  @marks[question] = square
 }
 
 pub fn Walk.unmarked(self) -> Question? {
@@ -145,6 +146,12 @@ pub spec fn Walk.mark_is_within(self, question: Question, squares: Int) -> Bool 
 }
 
 pub fn Walk.has_seen(self, square: Square) -> Bool { @seen.has(square) }
+
+pub fn Walk.has_seen_open_ground(self, square: Square) -> Bool {
+  claim result == (@has_seen(square) and @mystery.night.snow.wood.ground(square) is :snow | :ice)
+
+  @has_seen(square) and @mystery.night.snow.wood.ground(square).is_walkable
+}
 
 pub fn Walk.can_see(self, square: Square) -> Bool {
   @at.straight_distance(square) <= F64(sight) + 0.5

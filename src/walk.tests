@@ -124,11 +124,11 @@ test "her notes are what could be read when she first knelt by each square" (
 
 test "a mark can be moved, and both are needed" {
   var walk = Walk(Mystery.generate(1))
-  walk.mark(:sleeping)
+  walk.mark(:sleeping, walk.at)
   expect walk.unmarked() == :startled
   _ = walk.go(:east)
-  walk.mark(:sleeping)
-  walk.mark(:startled)
+  walk.mark(:sleeping, walk.at)
+  walk.mark(:startled, walk.at)
   expect walk.unmarked() is none and walk.marks.get(:sleeping) == walk.at
 }
 
