@@ -37,10 +37,10 @@ pub fn show(morning: Walk) {
   marks_view(morning)
 }
 
-pub fn show_note(morning: Walk, square: Square) {
+pub fn show_note(morning: Walk, square: Square, is_handed_in: Bool) {
   if morning.note(square) is some(note) {
     ui.label("Noted at {clock(note.time)}")
-    pile_view(note.prints, note.time)
+    pile_view(note.prints, note.time, reveals_steps: is_handed_in)
     if note.prints.is_empty() { ui.label("Nothing to read.") }
   } else {
     ui.label("Not noted.")
@@ -48,7 +48,9 @@ pub fn show_note(morning: Walk, square: Square) {
 
   ui.spacer()
   for line in page_legend { ui.label(line, style: dim) }
-  marks_view(morning)
+
+  // In the replay, a pile of three needs these rows.
+  if not is_handed_in { marks_view(morning) }
 }
 
 fn marks_view(morning: Walk) {
@@ -97,15 +99,16 @@ expect snowfall(night.dawn + snow.readable_time).starts_with("No print")
 
 fn kneeling_view(morning: Walk) {
   pile = morning.prints_here()
-  pile_view(pile, morning.now)
+  pile_view(pile, morning.now, reveals_steps: false)
   if pile.is_empty() { ui.text(why_empty(morning)) }
 }
 
 // Shows these prints, which go from the bottom up, as they look from her knees at this time.
-fn pile_view(pile: [Step], time: Time) {
+fn pile_view(pile: [Step], time: Time, reveals_steps: Bool) {
   ui.canvas(height: :fixed(picture_rows), (edit frame) => close_up.draw(edit frame, pile, time))
   for depth, step in pile.reversed() {
-    describe(step, if pile.size == 1 { "" } else if depth == 0 { "top: " } else { "under: " }, time)
+    layer = if pile.size == 1 { "" } else if depth == 0 { "top: " } else { "under: " }
+    for line in description(step, layer, time, reveals_steps) { ui.styled_text(line, wraps: false) }
   }
 }
 
@@ -117,24 +120,26 @@ fn why_empty(morning: Walk) -> Str {
   if morning.surface(morning.at) is :dent { only_a_dent } else { "Smooth snow." }
 }
 
-fn describe(step: Step, layer: Str, now: Time) {
+// Returns the lines about one print.
+fn description(step: Step, layer: Str, time: Time, reveals_step: Bool) -> List<List<Run>> {
   species = step.animal.species
   colored = Style { color: palette.of_species_on_page(species), bold: true }
-  ui.styled_text(
-    runs: [
+  stride = step.stride_cm()
+  var lines: List<List<Run>> = [
+    [
       Run { text: layer, style: dim },
       Run { text: "{species.name} {step.heading.arrow} ", style: colored },
-      Run { text: snow.clarity(step, now).name },
+      Run { text: snow.clarity(step, time).name },
     ],
-    wraps: false,
-  )
-
-  stride = step.stride_cm()
-  ui.styled_text(
-    runs: [
+    [
       Run { text: "{"{stride}".pad_start(3)} cm " },
       Run { text: "━".repeat(stride.ceil_div(ruler_cm)), style: colored },
     ],
-    wraps: false,
-  )
+  ]
+
+  if reveals_step {
+    lines.push([Run { text: "{clock(step.time)} {step.motive.text}" }])
+  }
+
+  lines
 }

@@ -32,13 +32,13 @@ pub table Gait | squares: u8 | stride_percent: u16 {
   run          | 3           | 300
 }
 
-// Why a step was taken. The tracker never sees this: it's what she has to work out.
-pub table Motive | gait: Gait {
-  roaming        | :walk
-  stalking       | :creep
-  chasing        | :run
-  fleeing        | :run
-  going_to_bed   | :walk
+// Why a step was taken. It's what the tracker has to work out, so she's told only in the replay.
+pub table Motive | gait: Gait | text: Str {
+  roaming        | :walk      | "roaming"
+  stalking       | :creep     | "stalking"
+  chasing        | :run       | "chasing"
+  fleeing        | :run       | "fleeing"
+  going_to_bed   | :walk      | "going to bed"
 }
 
 // No two strides are quite alike. This is one stride as a percentage of the usual.

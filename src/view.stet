@@ -118,6 +118,7 @@ fn marking_keys(edit app: App) {
 
 fn notebook_screen(app: App, book: Notebook) {
   morning = app.walk
+  is_handed_in = app.replay is not none
   title_bar(app.seed, "notebook, {page_name(book.page)}", morning.now)
   map_and_panel(
     (edit frame) => map.draw(
@@ -125,11 +126,12 @@ fn notebook_screen(app: App, book: Notebook) {
       book.cursor,
       square => map.notebook_tile(morning, book, square),
     ),
-    () => sidebar.show_note(morning, book.cursor),
+    () => sidebar.show_note(morning, book.cursor, is_handed_in),
   )
 
   ui.label(app.notice, style: bold)
-  ui.label("arrows move  p page  s z mark  enter replay  o close  ? guide  q quit", style: dim)
+  actions = if is_handed_in { "s z jump to answer" } else { "s z mark  enter replay" }
+  ui.label("arrows move  p page  {actions}  o close  ? guide  q quit", style: dim)
 }
 
 fn notebook_keys(edit app: App) {
@@ -137,9 +139,17 @@ fn notebook_keys(edit app: App) {
     if ui.is_pressed(key) { app.control_notebook((edit book, _) => book.move(heading)) }
   }
 
+  if app.replay is none { marking_keys(edit app) } else { answer_keys(edit app) }
   if ui.is_pressed(:char('p')) { app.control_notebook((edit book, _) => book.turn_page()) }
   if ui.is_pressed(:char('o')) { app.open_or_close_notebook() }
-  marking_keys(edit app)
+}
+
+fn answer_keys(edit app: App) {
+  for question in Question.all {
+    if ui.is_pressed(key_for(question)) {
+      app.control_notebook((edit book, solved) => book.cursor = solved.event(question).place)
+    }
+  }
 }
 
 fn replay_screen(app: App, playback: Replay) {
@@ -168,7 +178,7 @@ fn replay_screen(app: App, playback: Replay) {
   ui.label(caption, style: bold)
   action = if playback.is_playing() { "pause" } else { "play" }
   ui.label(
-    "space {action}  ←→ wind  s z jump to answer  enter skip  n next wood  q quit",
+    "space {action}  ←→ wind  s z answers  enter skip  o notebook  n next wood  q quit",
     style: dim,
   )
 }
@@ -200,6 +210,7 @@ fn replay_keys(edit app: App) {
     app.control_replay((edit playback, _) => playback.seek(night.dawn))
   }
 
+  if ui.is_pressed(:char('o')) { app.open_or_close_notebook() }
   if ui.is_pressed(:char('n')) { app.next_wood() }
 }
 

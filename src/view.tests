@@ -630,3 +630,78 @@ test "a mark covers a print except under the cursor, and handing in closes the n
   expect player.sees(39, 9) == "s?"
   expect player.press("\r").contains("the night  3:00") and player.app.notebook is none
 }
+
+test "in the replay, the notebook gives each step's time and purpose, and goes to the answers" {
+  var player = Player(42)
+  _ = player.press(to_the_crossing + "pnsz\r")
+  before = player.wait(10)
+  expect before.contains("the night  3:") and before.contains("o notebook  n next wood  q quit")
+
+  opened = player.press("o")
+  expect opened.contains("the fox's page  7:03") and player.cursor() == (38, 8)
+  expect listed(opened) is [_, _, "5:18 roaming", _, _, "4:49 stalking"]
+  beside = player.press("n")
+  expect beside.contains("wood 42") and player.cursor() == (39, 9)
+  expect listed(beside) == [
+    "top: hare ↙ crisp",
+    "61 cm",
+    "6:00 roaming",
+    "under: fox ↖ softened",
+    "42 cm",
+    "5:17 roaming",
+    "under: hare ↑ softened",
+    "173 cm",
+    "4:55 fleeing",
+  ]
+
+  note = player.app.walk.note(Square { x: 39, y: 9 }) else panic("she knelt by it")
+  var picture = Frame.new((26, 9))
+  close_up.draw(edit picture, note.prints, note.time)
+  for row, line in picture.text().lines() { expect panel(beside)[2 + row] == line.trim() }
+  expect panel(beside)[20..22] == ["c creep  w walk  r run", "C W R  several of its kind"]
+
+  _ = player.press("s")
+  fright = player.app.walk.mystery.event(:startled).place
+  expect player.cursor() == (fright.x, fright.y)
+  at_bed = player.press("z")
+  expect player.cursor() == (15, 23) and panel(at_bed)[1] == "Not noted."
+  expect player.press("\r ") == at_bed and player.wait(32) == at_bed
+
+  expect player.press("o") == before and player.wait(10) != before
+  verdicts = panel(player.press("\r"))
+  expect verdicts[3] == "Found it!" and verdicts[4].starts_with("1 square off")
+  expect verdicts[8] == "Missed." and verdicts[9].starts_with("24 squares off")
+}
+
+test "the replay's notebook has the pages that she handed in, and a paused replay stays paused" {
+  var player = Player(2)
+  left = player.press("kkkyy oksjzoo")
+  paused = player.press("\r \x1b[C")
+  opened = player.press("o")
+  for row in 0..22 {
+    expect opened.lines()[row].char_list().first_items(52).filter(char => char != ' ')
+      == left.lines()[row].char_list().first_items(52).filter(char => char != ' ')
+  }
+
+  expect opened.lines()[22].is_blank() and opened.contains("s z jump to answer  o close")
+  _ = player.press("\x1b[C o")
+  expect player.wait(10) == paused
+}
+
+test "the next wood starts with an empty notebook" {
+  var player = Player(2)
+  screen = player.press(" sz\rno")
+  expect screen.contains("wood 3") and panel(screen)[1] == "Not noted."
+  expect grid.all_squares().all(square => player.app.walk.note(square) is none)
+}
+
+test "the replay's notebook says when the fox was going to bed" {
+  var player = Player(2)
+  truth = copy player.app.walk.mystery.night
+  step = truth.snow.steps.last_where(
+    step => step.motive is :going_to_bed and plain.can_read_at_seven(truth, step)
+  ) else panic("none")
+  player.go_to(step.to)
+  expect not player.press(" o").contains("going to bed")
+  expect listed(player.press("sz\ro")).has("{clock(step.time)} going to bed")
+}
