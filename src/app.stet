@@ -19,21 +19,31 @@ pub type App {
   // The night stays hidden until both marks are placed.
   claim @replay is none or (@walk.marks.has(:startled) and @walk.marks.has(:sleeping))
 
-  // Until she goes on to the next wood, there's one night, and marks that are handed in stay put.
+  // Until she goes on to the next wood, there's one night, and a walk that's handed in stays as it
+  // was, marks and all.
   claim every method except [next_wood] {
     identical(@walk.mystery, old @walk.mystery)
-      and if old @replay is not none {
-        @replay is not none and identical(@walk.marks, old @walk.marks)
-      }
+      and if old @replay is not none { @replay is not none and identical(@walk, old @walk) }
+  }
+
+  // While the notebook is open, only her marks can change, and a replay waits.
+  claim every method except [next_wood] {
+    if old @notebook is not none {
+      @walk.differs_only_in_marks(old @walk) and (old @replay is none or @replay == old @replay)
+    }
   }
 
 pub fn App.new(seed: u64) -> App { App { seed, walk: Walk(Mystery.generate(seed)) } }
 
+fn App.is_on_the_walk(self) -> Bool { @replay is none and @notebook is none }
+
 pub fn App.go(edit self, heading: Heading) {
+  if not @is_on_the_walk() { return }
   @notice = if @walk.go(heading) { "" } else { obstacle(@walk, heading) }
 }
 
 pub fn App.kneel_or_stand(edit self) {
+  if not @is_on_the_walk() { return }
   @walk.kneel_or_stand()
   @notice = ""
 }
@@ -69,6 +79,7 @@ pub fn App.hand_in(edit self) {
   claim (@replay is not none) == (@walk.marks.has(:startled) and @walk.marks.has(:sleeping))
   claim identical(@walk, old @walk)
 
+  if @replay is not none { return }
   if @walk.unmarked() is some(question) {
     @notice = "First mark {question.text}."
   } else {
@@ -78,6 +89,7 @@ pub fn App.hand_in(edit self) {
 
 // Works the replay's controls, which can't touch the walk.
 pub fn App.control_replay(edit self, control: fn(edit Replay, Mystery)) {
+  if @notebook is not none { return }
   if edit @replay is some(playback) { control(edit playback, @walk.mystery) }
 }
 

@@ -705,3 +705,28 @@ test "the replay's notebook says when the fox was going to bed" {
   expect not player.press(" o").contains("going to bed")
   expect listed(player.press("sz\ro")).has("{clock(step.time)} going to bed")
 }
+
+const notebook_key_choices = ["k", "j", "h", "l", "y", "u", "b", "n", "p", "s", "z", " ", "?k?"]
+
+test "no keys in the notebook change anything but her marks, or those once they're handed in" (
+  is_handed_in: Bool,
+  choices: List<u8>,
+) {
+  var player = Player(2)
+  _ = player.press(if is_handed_in { "kkkyy sz\ro" } else { "kkkyy o" })
+  before = copy player.app
+  for choice in choices.first_items(30) {
+    _ = player.press(notebook_key_choices[choice % notebook_key_choices.size])
+    _ = player.wait(1)
+  }
+
+  _ = player.press("o")
+  after = player.app.walk
+  expect player.app.replay == before.replay and player.app.notebook is none
+  expect after.at == before.walk.at and after.now == before.walk.now and after.is_kneeling
+  expect not is_handed_in or after.marks == before.walk.marks
+  for square in grid.all_squares() {
+    expect after.note(square) == before.walk.note(square)
+    expect after.has_seen(square) == before.walk.has_seen(square)
+  }
+}

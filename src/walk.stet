@@ -119,6 +119,10 @@ pub fn Walk.mark(edit self, question: Question, square: Square) {
   @marks[question] = square
 }
 
+pub spec fn Walk.differs_only_in_marks(self, before: Walk) -> Bool {
+  identical(self, Walk { ..before, marks: @marks })
+}
+
 pub fn Walk.unmarked(self) -> Question? {
   Question.all.first_where(question => not @marks.has(question))
 }
