@@ -165,6 +165,13 @@ fn stride_tile(latest: Step, has_others: Bool, background: Color) -> Tile {
   }
 }
 
+// A page can't tell when a step was taken, or why, or which hare took it.
+pub proof fn pages_give_nothing_away(one: Step, other: Step, has_others: Bool, background: Color) {
+  require one.animal.species == other.animal.species
+  require one.heading == other.heading, one.motive.gait == other.motive.gait
+  claim stride_tile(one, has_others, background) == stride_tile(other, has_others, background)
+}
+
 table stride_letter(gait: Gait) -> Str {
   :creep => "c"
   :walk  => "w"

@@ -143,3 +143,11 @@ fn description(step: Step, layer: Str, time: Time, reveals_step: Bool) -> List<L
 
   lines
 }
+
+// Until she hands in, the words about a print tell only what she read. They can't tell when its
+// step was taken, or why, or which hare took it.
+pub proof fn words_give_nothing_away(one: Step, other: Step, layer: Str, time: Time) {
+  require one.animal.species == other.animal.species, one.heading == other.heading
+  require one.stride_cm() == other.stride_cm(), snow.clarity(one, time) == snow.clarity(other, time)
+  claim description(one, layer, time, false) == description(other, layer, time, false)
+}

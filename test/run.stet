@@ -31,8 +31,15 @@ fn main() {
   wait_for(terminal, edit screen, "wood 1")
   terminal.add(" ".bytes)
   wait_for(terminal, edit screen, "kneeling")
+  terminal.add("op".bytes)
+  wait_for(terminal, edit screen, "notebook, the hares' page")
+  wait_for(terminal, edit screen, "Noted at 7:00")
   terminal.add("sz\r".bytes)
   wait_for(terminal, edit screen, "the night  3:0")
+  terminal.add("oz".bytes)
+  wait_for(terminal, edit screen, "Not noted.")
+  terminal.add("o".bytes)
+  wait_for(terminal, edit screen, "n next wood")
   terminal.add("\r".bytes)
   wait_for(terminal, edit screen, "You found 0 of 2")
   terminal.add("q".bytes)
