@@ -8,16 +8,20 @@ A tracking game for the terminal. Before dawn, a fox, three hares and a deer liv
 
 It needs a terminal with Unicode, of 80 by 24 or more. It can be played without color.
 
-| Key | On the walk | In the replay |
-|-|-|-|
-| arrows | move, as do `h j k l`, and `y u b n` diagonally | left and right wind |
-| space | kneel or stand | pause or play |
-| `s` | mark where the fox was startled | jump to the fright |
-| `z` | mark where it sleeps | jump to its going to sleep |
-| enter | hand in both marks | skip to the end |
-| `n` | | go on to the next wood |
-| `?` | open the field guide | the same |
-| `q` | quit | the same |
+| Key | On the walk | In the replay | In the notebook |
+|-|-|-|-|
+| arrows | move, as do `h j k l`, and `y u b n` diagonally | left and right wind | move the cursor, as do those letters |
+| space | kneel or stand | pause or play | |
+| `s` | mark where the fox was startled | jump to the fright | mark it at the cursor, or in the replay go to it |
+| `z` | mark where it sleeps | jump to its going to sleep | mark it at the cursor, or in the replay go to it |
+| enter | hand in both marks | skip to the end | hand in both marks, if you haven't yet |
+| `o` | open the notebook | the same | close it |
+| `p` | | | turn the page |
+| `n` | | go on to the next wood | |
+| `?` | open the field guide | the same | the same |
+| `q` | quit | the same | the same |
+
+The notebook lets you study what you noted on your knees, and no time passes while it's open. It has a page each for the fox, the hares and the deer. A page shows that species' latest print in each note, even under another animal's: `c` for a creep, `w` for a walk or `r` for a run, and then its heading. A capital says that the note has several of that species. The panel gives the whole note under the cursor, and in the replay it adds when each step was taken and why.
 
 The fox also runs when it hunts, and visits thickets that it doesn't sleep in. The field guide, which opens the game, says how to tell. Every night has the prints that you need for that at 7:00, when your walk begins, but that's promised for 7:00 alone. Snow goes on falling, and may fill a stalk before its chase, even before you can get there.
 
@@ -40,14 +44,20 @@ The fox also runs when it hunts, and visits thickets that it doesn't sleep in. T
 
 **The walk**
 - You can move exactly when the next square is snow or ice. Walking a square takes 6 seconds, and kneeling or crawling takes 30.
-- Kneeling notes your square and the eight around it, and no others. A note holds exactly the prints that could be read when you first knelt by it, and never changes.
+- Kneeling notes your square and the eight around it, and no others. A note holds the time when you first knelt by its square and exactly the prints that could be read then, and never changes.
 - Where neither you nor a mark is in the way, the map shows the latest print that you noted on a square, or else the snow as it is now. A square that you haven't seen shows only fog, and a drifting flake hides nothing.
 - While you stand, the panel asks you to kneel and read exactly when your square has a print that can be read at that moment. It says "Only a dent" exactly when the top print is past reading but not yet gone. A print can still fill in the 30 seconds that kneeling takes.
 - In the close-up, a dot never belongs to a print if a later one was pressed there.
 
+**The notebook**
+- On a square that you've seen and noted, a page shows the latest print of its species in the note, or else ground with no dent, whatever the time. Any other square shows only fog, or the snow as it is now. You and your marks cover the page, except under the cursor.
+- A print's letter and arrow depend only on its gait, its heading and whether the note has more of its species. Its words in the panel, without the line that the replay adds, depend only on its species, heading, stride, clarity and place in the pile. That the line is left out until you hand in is only tested.
+- While it's open, nothing about your walk can change but your marks, and a replay stays where it is. Once you've handed in, nothing about your walk can change.
+- It puts a mark on the cursor's square if that's snow or ice that you've seen, and otherwise leaves the marks alone.
+
 **The replay**
 - Its snow at each moment has just the steps that your night had recorded by then. Each square shows the first of these that's on it: an answer that has been reached, an animal whose last step came down there, your mark, the latest print, or the ground.
-- A mark goes where you stand, and can't move once it's handed in. Its verdict reads "Found it!" within two squares of its event, "Close." within five, and otherwise "Missed." The number of squares off is measured from the mark.
+- A mark that you place on the walk goes where you stand. No mark can move once it's handed in. Its verdict reads "Found it!" within two squares of its event, "Close." within five, and otherwise "Missed." The number of squares off is measured from the mark.
 
 The proofs about the screen stop at which print, animal, verdict or message is chosen. Turning that into characters and colors, and putting those on the screen, is only tested. A proof also says nothing about a call that panics or never ends, such as one for a time near the end of a 64-bit number's range.
 
@@ -60,7 +70,8 @@ The proofs about the screen stop at which print, animal, verdict or message is c
 - That the bound which the fright left is the fox's first, and that you can reach it, and the step beside the bed, before they fill.
 - That a fair night turns up for every wood's number, that the wood keeps the first one, and that the guide's advice solves most nights.
 - Which squares you've seen.
-- All the keys, and what's on the screen: the letters and arrows, the prints' shapes, the color of a character that two prints share, and the panels. Both maps are compared, square by square, with a plain model of the night.
+- All the keys, and what's on the screen: the letters and arrows, the prints' shapes, the color of a character that two prints share, and the panels. The walk's map, the replay's and the notebook's pages are compared, square by square, with a plain model of the night.
+- That the notebook's panel shows a note as kneeling showed it, close-up and all. The close-up's flakes are scattered by each step's time, as they are when you kneel.
 - The verdicts' colors, and that nothing that you need on the map is the same color as its background, even on a terminal with 16 colors. Nothing checks that the shades are easy to tell apart.
 
 NOTES.md has the rules that the game must keep.
