@@ -1,7 +1,8 @@
 # Notes
 
 ## Open questions
-None.
+1. **What should `--late` do when the night is no longer fair by then?** The ticket keeps each wood's night, but by the time that she asks for, the fright's prints may have filled, or a chase may have outlasted its creeping. That would break SPEC.md and rules 3 and 7. Of woods 0 to 999, it happens in 84 at `--late 30`, 91 at `--late 60` and 599 at `--late 90`. For now the rules win, and she sets out at the latest minute before that which is fair. The game could refuse such a walk instead, or the rules could be about 7:00 alone.
+2. **Should a late walk leave her time to reach the fright?** For now rules 3 and 7 are about the moment when she sets out, and "I can walk to that print" means that there's a way there. From 7:00 she has about an hour to spare. On a late walk the fright's prints may fill before she arrives, and that's likely whenever they're the reason that she sets out early. Allowing for the way there would move more walks, by up to nine minutes.
 
 ## Rules that must always hold
 1. Every print that I find comes from a step that an animal really took, on that square.
@@ -16,10 +17,14 @@ None.
 10. The notebook shows exactly what I noted, however much snow has fallen since.
 11. Until I hand in, the notebook gives away nothing that I didn't read: no print that I haven't noted, no step's time or purpose, and not which hare it was.
 12. Using the notebook changes nothing but my marks, and after I hand in, not even those.
+13. Without `--late`, every wood plays just as it does with `--late 0`, from 7:00.
+14. On a late walk I find just the snow that an early walker would find in that wood at the same time on the clock.
 
 ## Other rules
-- The night runs from 3:00 to 7:00, when the walk begins. The fox is startled once, by the deer or by snow falling from a pine, and never catches a hare.
-- An unfair night is thrown away before she sees it, and another is lived, so she's always asked both questions.
+- The night runs from 3:00 to 7:00, and after that only snow falls. The fox is startled once, by the deer or by snow falling from a pine, and never catches a hare.
+- A night that's unfair at 7:00 is thrown away before she sees it, and another is lived, so she's always asked both questions. `--late` has no say in which night is kept.
+- The walk begins `--late` minutes after 7:00. If rule 3 or 7 wouldn't hold then, it begins at the latest whole minute before that when both do, and the message under the map says so. That goes for a wood at random too.
+- The replay's summary counts her minutes from when she really set out, and gives that time if it was after 7:00.
 - An animal needn't be home by 7:00. Its trail just ends where it then stands.
 - A print can be read for three and a half hours. It's then a dent for 40 minutes, and then gone.
 - Only the top three prints on a square can be read.
@@ -36,4 +41,4 @@ None.
 - A mark is found within 2 squares of the truth, close within 5, and otherwise missed. A diagonal counts as one square.
 - Marks can be moved until they're handed in, and both are needed for that. If they're on one square, only the fright's is drawn.
 - In the replay, an answer covers an animal on its square, and an animal covers a mark. Of animals that share a square, the fox is drawn over the deer, and the deer over a hare.
-- The next wood is the one with the next number, and starts with an empty notebook. Nothing is saved.
+- The next wood is the one with the next number, and starts with an empty notebook. It's asked for with the same `--late`, even if she had to set out earlier in this one. Nothing is saved.
