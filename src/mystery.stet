@@ -4,7 +4,7 @@ import ./events { Event }
 import ./grid { Square }
 import ./night { Night, dawn }
 import ./snow { Snow }
-import ./steps { Step }
+import ./steps { Step, Time, minute }
 import ./wood
 
 pub table Question | text: Str {
@@ -18,37 +18,49 @@ pub const close_within = 5
 
 pub type Verdict = found | close | missed
 
+// How many minutes after 7:00 she asks to set out.
+pub type Lateness = Int where 0 <= it <= 90
+
+// The claims have their own 7:00, so that a slip in `dawn` can't change them.
+const seven = 7 * 3600
+
 pub type Mystery { pub readonly night: Night, startle: Event, sleep: Event }
-  // The game asks only about events that left a print that's still readable when the walk begins.
-  // The fright has to have left two: the walk onto its square, and a bound from it.
-  claim is_fair(@night, :startled, @startle)
-  claim is_fair(@night, :sleeping, @sleep)
+  // A walk can always begin at 7:00.
+  claim is_fair(@night, :startled, @startle, seven)
+  claim is_fair(@night, :sleeping, @sleep, seven)
+  claim no_chase_misleads(@night.snow, seven)
 
-  // Creeping is how she tells a chase from the fright.
-  claim no_chase_misleads(@night.snow)
+// Whether a walk may begin at this time. The game asks only about events that left a print that's
+// still readable then, and creeping is how she tells a chase from the fright.
+pub spec fn Mystery.is_fair_at(self, now: Time) -> Bool {
+  is_fair(@night, :startled, @startle, now)
+    and is_fair(@night, :sleeping, @sleep, now)
+    and no_chase_misleads(@night.snow, now)
+}
 
-spec fn is_fair(night: Night, question: Question, event: Event) -> Bool {
+// The fright has to have left two prints: the walk onto its square, and a bound from it.
+spec fn is_fair(night: Night, question: Question, event: Event, now: Time) -> Bool {
   night.events.has(event)
-    and (any step in night.snow.steps { is_evidence(night, question, event, step) })
-    and if question is :startled { shows_walk_up_to(night.snow, event) }
+    and (any step in night.snow.steps { is_evidence(night, question, event, step, now) })
+    and if question is :startled { shows_walk_up_to(night.snow, event, now) }
 }
 
 // Whether the fox's last step before the event was a walking one onto its square, and can be read.
-spec fn shows_walk_up_to(lying: Snow, event: Event) -> Bool {
+spec fn shows_walk_up_to(lying: Snow, event: Event, now: Time) -> Bool {
   any step in lying.steps {
     step.time < event.time
       and step.to == event.place
       and step.motive.gait is :walk
-      and is_fox_print_at_seven(lying, step)
+      and is_fox_print(lying, step, now)
       and every other in lying.steps {
         if other.animal is :fox and other.time < event.time { other.time <= step.time }
       }
   }
 }
 
-// Whether the event is the one that's asked about, and left this print, which can be read at 7:00.
+// Whether the event is the one that's asked about, and left this print, which can be read now.
 // It's kept apart from `answers` and `is_left_by`, so that a slip in those can't change the claims.
-spec fn is_evidence(night: Night, question: Question, event: Event, step: Step) -> Bool {
+spec fn is_evidence(night: Night, question: Question, event: Event, step: Step, now: Time) -> Bool {
   is_its_print = match (question, event.happening) {
     (:startled, :startled_by_deer | :startled_by_snow) =>
       step.motive is :fleeing and step.from == event.place
@@ -58,29 +70,29 @@ spec fn is_evidence(night: Night, question: Question, event: Event, step: Step) 
     else => false
   }
 
-  is_its_print and is_fox_print_at_seven(night.snow, step)
+  is_its_print and is_fox_print(night.snow, step, now)
 }
 
-spec fn is_fox_print_at_seven(lying: Snow, step: Step) -> Bool {
-  step.animal is :fox and lying.readable(step.to, 7 * 3600).has(step)
+spec fn is_fox_print(lying: Snow, step: Step, now: Time) -> Bool {
+  step.animal is :fox and lying.readable(step.to, now).has(step)
 }
 
 // Wherever she can read a bound of a chase, she can read some of the creeping that led to it.
-spec fn no_chase_misleads(lying: Snow) -> Bool {
+spec fn no_chase_misleads(lying: Snow, now: Time) -> Bool {
   every at, bound in lying.steps {
-    if bound.motive is :chasing and is_fox_print_at_seven(lying, bound) {
-      hunt_shows_creeping(lying, at)
+    if bound.motive is :chasing and is_fox_print(lying, bound, now) {
+      hunt_shows_creeping(lying, at, now)
     }
   }
 }
 
 // Whether one of the first `end` steps is a creep that can be read, since which the fox has only
 // hunted. An earlier stalk doesn't count, since the fox walks between hunts.
-spec fn hunt_shows_creeping(lying: Snow, end: Int) -> Bool {
+spec fn hunt_shows_creeping(lying: Snow, end: Int, now: Time) -> Bool {
   any at, creep in lying.steps {
     at < end
       and creep.motive is :stalking
-      and is_fox_print_at_seven(lying, creep)
+      and is_fox_print(lying, creep, now)
       and every later, step in lying.steps {
         if at < later < end and step.animal is :fox { step.motive is :stalking | :chasing }
       }
@@ -103,42 +115,46 @@ fn is_left_by(step: Step, question: Question, event: Event) -> Bool {
 }
 
 fn fair_event(night: Night, question: Question) -> Event? {
-  claim if result is some(event) { is_fair(night, question, event) }
+  claim if result is some(event) { is_fair(night, question, event, seven) }
   claim if result is none {
-    every event in night.events { not is_fair(night, question, event) }
+    every event in night.events { not is_fair(night, question, event, seven) }
   }
 
-  night.events.first_where(event => {
-    answers(event, question)
-      and night.snow.steps.any(step => {
-        is_left_by(step, question, event) and can_read(night.snow, step)
-      })
-      and (question is not :startled or can_read_walk_up_to(night.snow, event))
-  })
+  night.events.first_where(event => can_ask(night, question, event, dawn))
 }
 
-fn can_read_walk_up_to(lying: Snow, event: Event) -> Bool {
-  claim result == shows_walk_up_to(lying, event)
+fn can_ask(night: Night, question: Question, event: Event, now: Time) -> Bool {
+  claim if night.events.has(event) { result == is_fair(night, question, event, now) }
+
+  answers(event, question)
+    and night.snow.steps.any(step => {
+      is_left_by(step, question, event) and can_read(night.snow, step, now)
+    })
+    and (question is not :startled or can_read_walk_up_to(night.snow, event, now))
+}
+
+fn can_read_walk_up_to(lying: Snow, event: Event, now: Time) -> Bool {
+  claim result == shows_walk_up_to(lying, event, now)
 
   arrival =
     lying.steps.last_where(step => step.animal is :fox and step.time < event.time) else return false
-  arrival.to == event.place and arrival.motive.gait is :walk and can_read(lying, arrival)
+  arrival.to == event.place and arrival.motive.gait is :walk and can_read(lying, arrival, now)
 }
 
-fn can_read(lying: Snow, step: Step) -> Bool { lying.readable(step.to, dawn).has(step) }
+fn can_read(lying: Snow, step: Step, now: Time) -> Bool { lying.readable(step.to, now).has(step) }
 
 // Follows the fox's trail, looking for a chase that can be read though none of its stalk can.
-fn has_misleading_chase(lying: Snow) -> Bool {
-  claim result == not no_chase_misleads(lying)
+fn has_misleading_chase(lying: Snow, now: Time) -> Bool {
+  claim result == not no_chase_misleads(lying, now)
 
   var has_read_creeping = false
   for at, step in lying.steps {
-    invariant has_read_creeping == hunt_shows_creeping(lying, at)
+    invariant has_read_creeping == hunt_shows_creeping(lying, at, now)
 
     if step.animal is not :fox { continue }
     match step.motive {
-      :stalking => if can_read(lying, step) { has_read_creeping = true }
-      :chasing => if not has_read_creeping and can_read(lying, step) { return true }
+      :stalking => if can_read(lying, step, now) { has_read_creeping = true }
+      :chasing => if not has_read_creeping and can_read(lying, step, now) { return true }
       :roaming | :fleeing | :going_to_bed => has_read_creeping = false
     }
   }
@@ -146,19 +162,19 @@ fn has_misleading_chase(lying: Snow) -> Bool {
   false
 }
 
-// Returns none if either question would be unfair, or a chase could pass for the fright.
+// Returns none if either question would be unfair, or a chase could pass for the fright, at 7:00.
 pub fn Mystery.of(take night: Night) -> Mystery? {
   claim if result is some(mystery) {
     identical(mystery.night, old night)
   } else {
-    not no_chase_misleads((old night).snow) or any question: Question {
-      every event in (old night).events { not is_fair(old night, question, event) }
+    not no_chase_misleads((old night).snow, seven) or any question: Question {
+      every event in (old night).events { not is_fair(old night, question, event, seven) }
     }
   }
 
   startle = try fair_event(night, :startled)
   sleep = try fair_event(night, :sleeping)
-  if has_misleading_chase(night.snow) { return none }
+  if has_misleading_chase(night.snow, dawn) { return none }
   Mystery { night, startle, sleep }
 }
 
@@ -170,8 +186,34 @@ pub fn Mystery.generate(seed: u64) -> Mystery {
   }
 }
 
+// Returns the time that she asks for if the night is still fair then, or else the latest minute
+// before it that is. Each minute has to be tried, since fairness comes and goes: a chase misleads
+// only from when its creeping fills until its own bounds do.
+pub fn Mystery.latest_fair_start(self, late: Lateness) -> Time {
+  claim @is_fair_at(result)
+  claim seven <= result <= seven + 60 * late and result % 60 == 0
+  claim every minutes in 0..=late {
+    if @is_fair_at(seven + 60 * minutes) { seven + 60 * minutes <= result }
+  }
+
+  for minutes in reverse 1..=late {
+    start = dawn + minutes * minute
+    if @can_start_at(start) { return start }
+  }
+
+  dawn
+}
+
+fn Mystery.can_start_at(self, now: Time) -> Bool {
+  claim result == @is_fair_at(now)
+
+  can_ask(@night, :startled, @startle, now)
+    and can_ask(@night, :sleeping, @sleep, now)
+    and not has_misleading_chase(@night.snow, now)
+}
+
 pub fn Mystery.event(self, question: Question) -> Event {
-  claim is_fair(@night, question, result)
+  claim is_fair(@night, question, result, seven)
 
   match question {
     :startled => @startle
@@ -179,12 +221,14 @@ pub fn Mystery.event(self, question: Question) -> Event {
   }
 }
 
-// She can walk from the gate to a print that each event left, in 77 moves or fewer, which take less
-// than eight minutes.
-pub proof fn evidence_is_in_reach(mystery: Mystery, question: Question) {
+// She can walk from the gate to a print of each event that can be read as she sets out, in 77 moves
+// or fewer, which take less than eight minutes.
+pub proof fn evidence_is_in_reach(mystery: Mystery, question: Question, start: Time) {
+  require mystery.is_fair_at(start)
+
   spec truth = mystery.night
   claim any step in truth.snow.steps {
-    is_evidence(truth, question, mystery.event(question), step)
+    is_evidence(truth, question, mystery.event(question), step, start)
       and truth.snow.wood.is_in_reach(step.to, 77)
   }
 

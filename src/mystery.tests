@@ -62,14 +62,15 @@ fn first_night(seed: u64, is_kept: fn(Night) -> Bool) -> Night {
 }
 
 test "a wood's night is the first that's fair by the plain model" (seed: u64) {
-  expect Mystery.generate(seed).night.snow.steps == first_night(seed, plain.is_fair).snow.steps
+  expect Mystery.generate(seed).night.snow.steps
+    == first_night(seed, night => plain.is_fair(night)).snow.steps
 }
 
 // Whether the wood passes over a night that has a print for each answer, because it would mislead.
 fn skips_misleading_night(seed: u64) -> Bool {
   kept = Mystery.generate(seed).night
   expect plain.is_fair(kept)
-  kept.snow.steps != first_night(seed, plain.answers_left_prints).snow.steps
+  kept.snow.steps != first_night(seed, night => plain.answers_left_prints(night)).snow.steps
 }
 
 test "a wood whose night would mislead gets a fair one, and other woods keep theirs" {
@@ -85,6 +86,35 @@ test "50 of the first thousand woods pass over a night that would mislead" {
   }
 
   expect skipping.size == 50 and skipping.first_items(5) == [114, 141, 144, 167, 183]
+}
+
+test "whatever she asks for, she sets out at the latest minute that's fair by the plain model" (
+  seed: u64,
+) {
+  mystery = Mystery.generate(seed)
+  var latest = dawn
+  for late in 0..=90 {
+    if plain.is_fair(mystery.night, dawn + late * minute) { latest = dawn + late * minute }
+    expect mystery.latest_fair_start(late) == latest
+  }
+}
+
+fn starts(seed: u64, asked: [Lateness]) -> List<Text> {
+  mystery = Mystery.generate(seed)
+  asked.map(late => clock(mystery.latest_fair_start(late)))
+}
+
+test "she sets out before the fright's walking print fills, though its bound lasts longer" {
+  truth = Mystery.generate(1).night
+  expect plain.answers_left_prints(truth, dawn + 60 * minute)
+  expect not plain.fright_shows_walking(truth, dawn + 60 * minute)
+  expect not plain.answers_left_prints(truth, dawn + 61 * minute)
+  expect starts(1, [59, 60, 61, 90]) == ["7:59", "7:59", "7:59", "7:59"]
+}
+
+test "she doesn't set out while a chase has outlasted its creeping, but may once both have filled" {
+  expect starts(42, [79, 80, 84, 85, 90]) == ["8:19", "8:19", "8:19", "8:25", "8:30"]
+  expect starts(43, [0, 1, 4, 5]) == ["7:00", "7:00", "7:00", "7:05"]
 }
 
 test "a night is kept though the deer isn't home by seven" {

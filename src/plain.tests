@@ -48,9 +48,11 @@ pub fn page_text(truth: Night, page: Species, square: Square, noted_at: Time) ->
   "{letters.char_list()[if prints.size > 1 { 1 } else { 0 }]}{latest.heading.arrow}"
 }
 
-pub fn can_read_at_seven(truth: Night, step: Step) -> Bool {
-  readable(truth, step.to, 25_200).has(step)
-}
+const seven = 25_200
+
+fn can_read(truth: Night, step: Step, now: Time) -> Bool { readable(truth, step.to, now).has(step) }
+
+pub fn can_read_at_seven(truth: Night, step: Step) -> Bool { can_read(truth, step, seven) }
 
 // A stalk that led to a chase: when the fox sprang, and its steps before and after.
 pub data Hunt { sprang: Time, creeps: List<Step>, bounds: List<Step> }
@@ -73,23 +75,23 @@ pub fn hunts(truth: Night) -> List<Hunt> {
   found
 }
 
-// Whether every chase with a bound to read at 7:00 has some of its own creeping to read too.
-pub fn chases_show_creeping(truth: Night) -> Bool {
+// Whether every chase with a bound to read now has some of its own creeping to read too.
+pub fn chases_show_creeping(truth: Night, now: Time = seven) -> Bool {
   hunts(truth).all(hunt => {
-    hunt.creeps.any(step => can_read_at_seven(truth, step))
-      or not hunt.bounds.any(step => can_read_at_seven(truth, step))
+    hunt.creeps.any(step => can_read(truth, step, now))
+      or not hunt.bounds.any(step => can_read(truth, step, now))
   })
 }
 
-// Whether the fox's last step before it first fled can be read at 7:00.
-pub fn fright_shows_walking(truth: Night) -> Bool {
+// Whether the fox's last step before it first fled can be read now.
+pub fn fright_shows_walking(truth: Night, now: Time = seven) -> Bool {
   trail = truth.snow.steps.filter(step => step.animal is :fox)
   bolt = trail.find_where(step => step.motive is :fleeing) else return false
-  can_read_at_seven(truth, trail[bolt - 1])
+  can_read(truth, trail[bolt - 1], now)
 }
 
-// Whether a bound from the fright, and a step beside the bed, can be read at 7:00.
-pub fn answers_left_prints(truth: Night) -> Bool {
+// Whether a bound from the fright, and a step beside the bed, can be read now.
+pub fn answers_left_prints(truth: Night, now: Time = seven) -> Bool {
   fright = truth.events.first_where(
     event => event.happening is :startled_by_deer | :startled_by_snow
   ) else return false
@@ -97,10 +99,11 @@ pub fn answers_left_prints(truth: Night) -> Bool {
   trail = truth.snow.steps.filter(step => step.animal is :fox)
   bounds = trail.filter(step => step.motive is :fleeing and step.from == fright.place)
   by_bed = trail.filter(step => step.motive is :going_to_bed and step.to.distance(sleep.place) == 1)
-  bounds.any(step => can_read_at_seven(truth, step))
-    and by_bed.any(step => can_read_at_seven(truth, step))
+  bounds.any(step => can_read(truth, step, now)) and by_bed.any(step => can_read(truth, step, now))
 }
 
-pub fn is_fair(truth: Night) -> Bool {
-  answers_left_prints(truth) and fright_shows_walking(truth) and chases_show_creeping(truth)
+pub fn is_fair(truth: Night, now: Time = seven) -> Bool {
+  answers_left_prints(truth, now)
+    and fright_shows_walking(truth, now)
+    and chases_show_creeping(truth, now)
 }
