@@ -1,12 +1,16 @@
 // One sitting at the game, and what the player can do in it. This knows nothing about the screen.
 import ./grid { Heading }
-import ./mystery { Mystery, Question }
+import ./mystery { Lateness, Mystery, Question }
+import ./night { dawn }
 import ./notebook { Notebook }
 import ./replay { Replay }
+import ./steps { clock, minute }
 import ./walk { Walk }
 
 pub type App {
   pub readonly seed: u64,
+  // It's what she asked for, which the walk may have had to cut short.
+  pub readonly late: Lateness,
   pub readonly walk: Walk,
   // It's none until she hands in her marks.
   pub readonly replay: Replay? = none,
@@ -33,7 +37,17 @@ pub type App {
     }
   }
 
-pub fn App.new(seed: u64) -> App { App { seed, walk: Walk(Mystery.generate(seed)) } }
+pub fn App.new(seed: u64, late: Lateness = 0) -> App {
+  walk = Walk(Mystery.generate(seed), late)
+  asked = dawn + late * minute
+  notice = if walk.set_out == asked {
+    ""
+  } else {
+    "You set out at {clock(walk.set_out)}, since at {clock(asked)} the snow would hide a clue that you need."
+  }
+
+  App { seed, late, walk, notice }
+}
 
 fn App.is_on_the_walk(self) -> Bool { @replay is none and @notebook is none }
 
@@ -110,7 +124,7 @@ pub fn App.control_notebook(edit self, control: fn(edit Notebook, Mystery)) {
 }
 
 pub fn App.next_wood(edit self) {
-  self = App(@seed +% 1)
+  self = App(@seed +% 1, @late)
   @is_guide_open = false
 }
 

@@ -34,9 +34,15 @@ fn answer(morning: Walk, playback: Replay, question: Question) {
 
 fn summary(morning: Walk) {
   found = Question.all.count(question => morning.verdict(question) is :found)
-  minutes = (morning.now - night.dawn) / minute
+  minutes = (morning.now - morning.set_out) / minute
+  lateness = if morning.set_out > night.dawn {
+    " You set out at {clock(morning.set_out)}."
+  } else {
+    ""
+  }
+
   ui.text(
-    "You found {found} of {Question.all.size} in {minutes.with_noun("minute", "minutes")}. {praise(found)}"
+    "You found {found} of {Question.all.size} in {minutes.with_noun("minute", "minutes")}. {praise(found)}{lateness}"
   )
 }
 

@@ -2,7 +2,7 @@
 import extra/tui { Run }
 import ./close_up
 import ./grid { Square }
-import ./mystery { Mystery }
+import ./mystery { Lateness, Mystery }
 import ./plain
 import ./routes { route }
 import ./steps { hour }
@@ -11,8 +11,8 @@ import ./wood
 type Player { app: App, session: ui.Session }
 
 // Starts a game, and closes the guide.
-fn Player.new(seed: u64, size: (Int, Int) = (80, 24)) -> Player {
-  var player = Player { app: App(seed), session: ui.Session.new(size) }
+fn Player.new(seed: u64, size: (Int, Int) = (80, 24), late: Lateness = 0) -> Player {
+  var player = Player { app: App(seed, late), session: ui.Session.new(size) }
   expect player.press("").contains("Last night a fox")
   _ = player.press("\r")
   player
@@ -729,4 +729,117 @@ test "no keys in the notebook change anything but her marks, or those once they'
     expect after.note(square) == before.walk.note(square)
     expect after.has_seen(square) == before.walk.has_seen(square)
   }
+}
+
+test "an hour late, she finds more of the prints filled" {
+  var player = Player(42, late: 60)
+  opening = player.press("")
+  expect opening.contains("walking  8:00") and player.app.walk.at == wood.gate
+  expect panel(opening).join(" ").contains("Prints from before 4:30 are past reading.")
+  expect opening.lines()[22].is_blank()
+
+  expect player.press(to_the_crossing + "o").contains("kneeling  8:03")
+  expect player.app.walk.at == Square { x: 38, y: 8 }
+  expect panel(player.press(""))[10..15].map(line => Text(line.replace("━", "").trim()))
+    == ["top: fox ↖ blurred", "47 cm", "under: fox ↘ blurred", "22 cm", ""]
+  expect player.sees(38, 7) == "· " and player.sees(39, 7) == "· "
+
+  var early = Player(42)
+  _ = early.press(to_the_crossing + "o")
+  expect early.sees(38, 7) == "h↘" and early.sees(39, 7) == "h→"
+}
+
+// Returns the replay's summary, with its lines joined.
+fn summary_text(screen: Str) -> Text { panel(screen)[11..22].join(" ").trim() }
+
+test "a late walk has the same replay, and its summary counts from when she set out" {
+  var player = Player(42, late: 60)
+  marked = player.press(to_the_crossing + "nsz")
+  expect panel(marked)[1] == "Noted at 8:03"
+  expect listed(marked) == [
+    "top: hare ↙ softened",
+    "61 cm",
+    "under: fox ↖ blurred",
+    "42 cm",
+    "under: hare ↑ blurred",
+    "173 cm",
+  ]
+
+  expect panel(marked)[20..22] == ["s? startled  marked", "z? sleeping  marked"]
+  expect player.press("\r").contains("the night  3:00")
+  ending = player.press("\r")
+  expect ending.contains("the night  7:00")
+  expect panel(ending)[3..5] == ["Found it!", "1 square off, at 5:19"]
+  expect summary_text(ending)
+    == "You found 1 of 2 in 3 minutes. You read half the story. You set out at 8:00."
+}
+
+test "half an hour late, the oldest dents are gone" {
+  var player = Player(2, late: 30), early = Player(2)
+  expect player.press("kkkyy").contains("walking  7:30")
+  expect player.app.walk.at == Square { x: 10, y: 24 }
+  _ = early.press("kkkyy")
+  for (x, y) in [(9, 24), (11, 23)] {
+    expect player.sees(x, y) == "  " and early.sees(x, y) == "· "
+  }
+
+  note = player.press(" ol")
+  expect panel(note)[1] == "Noted at 7:31"
+  expect listed(note) == ["top: fox ↖ softened", "44 cm", "under: deer → blurred", "63 cm"]
+}
+
+test "the next wood begins just as late" {
+  var player = Player(7, late: 30)
+  expect summary_text(player.press("sz\r\r"))
+    == "You found 0 of 2 in 0 minutes. The snow kept its secrets. You set out at 7:30."
+  next = player.press("n")
+  expect next.contains("wood 8 ") and next.contains("walking  7:30")
+  expect player.app.walk.at == wood.gate and player.app.walk.marks.is_empty()
+  expect grid.all_squares().all(square => player.app.walk.note(square) is none)
+}
+
+test "she can set out as late as 8:30" {
+  var player = Player(18, late: 90)
+  expect player.press("").contains("walking  8:30") and player.app.walk.at == wood.gate
+}
+
+test "a walk from 7:00 doesn't say when she set out" {
+  var player = Player(7, late: 0)
+  expect player.press("").contains("walking  7:00")
+  expect summary_text(player.press("sz\r\r"))
+    == "You found 0 of 2 in 0 minutes. The snow kept its secrets."
+}
+
+test "she's told if she has to set out early, and the next wood goes by what she asked for" {
+  var player = Player(15, late: 70)
+  opening = player.press("")
+  expect opening.contains("walking  8:02")
+  expect opening.lines()[22].trim()
+    == "You set out at 8:02, since at 8:10 the snow would hide a clue that you need."
+  expect summary_text(player.press("sz\r\r"))
+    == "You found 0 of 2 in 0 minutes. The snow kept its secrets. You set out at 8:02."
+  next = player.press("n")
+  expect next.contains("wood 16 ") and next.contains("walking  8:10")
+  expect next.lines()[22].is_blank()
+}
+
+test "a late walk that has to begin at 7:00 ends as an early one does" {
+  var player = Player(43, late: 4)
+  expect player.press("").contains("You set out at 7:00, since at 7:04")
+  expect summary_text(player.press("sz\r\r"))
+    == "You found 0 of 2 in 0 minutes. The snow kept its secrets."
+}
+
+test "however late she asks for, it's the wood's own night, and fair at the time in the title" (
+  seed: u64,
+  late: Lateness,
+) {
+  var player = Player(seed, late: late)
+  truth = Mystery.generate(seed).night
+  expect player.app.walk.mystery.night.snow.steps == truth.snow.steps
+  (now, asked) = (player.app.walk.now, 7 * hour + late * minute)
+  opening = player.press("")
+  expect opening.contains("walking  {clock(now)}") and plain.is_fair(truth, now)
+  expect (now == asked) == plain.is_fair(truth, asked)
+  expect (now == asked) == opening.lines()[22].is_blank()
 }

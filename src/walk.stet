@@ -1,8 +1,7 @@
 // The tracker's morning: where she is, what she has seen and noted, and where she has put her
 // marks.
 import ./grid { Heading, Square }
-import ./mystery { Mystery, Question, Verdict }
-import ./night { dawn }
+import ./mystery { Lateness, Mystery, Question, Verdict }
 import ./snow { Clarity, Snow }
 import ./steps { Step, Time }
 import ./wood
@@ -22,13 +21,19 @@ pub data Note { time: Time, prints: List<Step> }
 pub type Walk {
   pub readonly mystery: Frozen<Mystery>,
   pub readonly at: Square = wood.gate,
-  pub readonly now: Time = dawn,
+  pub readonly set_out: Time,
+  pub readonly now: Time,
   pub readonly is_kneeling: Bool = false,
   pub readonly marks: Map<Question, Square> = Map(),
   seen: Set<Square> = Set(),
   // Snow can't fill these.
   notes: Map<Square, Note> = Map(),
 }
+  // However late she asked to set out, the questions were fair when she did.
+  claim @mystery.is_fair_at(@set_out)
+  claim @set_out <= @now
+  claim every method { @set_out == old @set_out }
+
   claim every square, note in @notes { is_true_note(@mystery.night.snow, square, note.prints) }
   claim every method { notes_follow(old @notes, self) }
 
@@ -61,13 +66,18 @@ spec fn has_noted_around(walk: Walk) -> Bool {
   }
 }
 
-pub fn Walk.new(take mystery: Mystery) -> Walk {
+pub fn Walk.new(take mystery: Mystery, late: Lateness = 0) -> Walk {
   // The walk begins at the very time for which the questions were found fair.
-  claim result.now == dawn
+  claim result.now == result.set_out and result.set_out == (old mystery).latest_fair_start(late)
+  claim if late == 0 { result.now == 7 * 3600 }
+
+  // Lying in changes the clock, and not the night.
+  claim identical(result.mystery, Frozen.of(old mystery))
   claim result.at == wood.gate and result.marks.is_empty()
   claim not result.is_kneeling and every square: Square { not result.notes.has(square) }
 
-  var walk = Walk { mystery: Frozen.of(mystery) }
+  set_out = mystery.latest_fair_start(late)
+  var walk = Walk { mystery: Frozen.of(mystery), set_out, now: set_out }
   walk.look()
   walk
 }

@@ -1,3 +1,4 @@
+import ./night { dawn }
 import ./plain
 import ./routes { route }
 import ./steps { hour, minute }
@@ -120,6 +121,30 @@ test "her notes are what could be read when she first knelt by each square" (
     expect walk.notes == model
     expect walk.prints_here() == plain.readable(truth, walk.at, walk.now)
   }
+}
+
+test "a late walker finds the snow that an early one finds at the same time on the clock" (
+  seed: u64,
+  late: Lateness,
+  choice: u16,
+) {
+  var early = Walk(Mystery.generate(seed)), tardy = Walk(Mystery.generate(seed), late)
+  expect tardy.at == wood.gate and tardy.notes.is_empty() and tardy.seen == early.seen
+  truth = copy early.mystery.night
+  prints = truth.snow.steps.filter(step => truth.snow.wood.ground(step.to) is :snow)
+  target = prints[choice % prints.size].to
+
+  // The early one waits on the gate, on and off her knees, and takes no notes with her.
+  while early.now < tardy.now or early.is_kneeling { early.kneel_or_stand() }
+  early.notes.clear()
+  early.go_to(target)
+  early.kneel_or_stand()
+  tardy.go_to(target)
+  tardy.kneel_or_stand()
+
+  expect tardy.now == early.now and tardy.notes == early.notes
+  expect tardy.prints_here() == plain.readable(truth, target, tardy.now)
+  for square in grid.all_squares() { expect tardy.surface(square) == early.surface(square) }
 }
 
 test "a mark can be moved, and both are needed" {
