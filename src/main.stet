@@ -1,4 +1,4 @@
-// snow [WOOD]
+// snow [--late MINUTES] [WOOD]
 //
 // Runs the game on the terminal until the player quits.
 import cli
@@ -7,14 +7,16 @@ import screen_io { ScreenIo }
 import terminal
 import extra/term_ui as ui
 import ./app { App }
+import ./mystery { Lateness }
 import ./view
 
 // Reading the Snow: follow the prints, and work out what the fox did last night.
 data Options {
-  wood: u64?,  // the number of the wood to walk, or else one at random
+  wood: u64?,          // the number of the wood to walk, or else one at random
+  late: Lateness = 0,  // set out this long after 7:00, or sooner to save a clue
 }
 
-Options is cli.Cli { wood as "WOOD" }
+Options is cli.Cli { wood as "WOOD", late as "--late MINUTES" }
 
 // A wood that's picked at random has a number that's short enough to tell a friend.
 const random_woods = 1_000_000
@@ -39,7 +41,7 @@ fn run_on_screen(edit app: App) -> ui.Ending {
 
 fn main() -> u8 {
   options = cli.read<Options>("snow") catch e { return cli.report(e) }
-  var app = App(options.wood else u64(Random.below(random_woods)))
+  var app = App(options.wood else u64(Random.below(random_woods)), options.late)
   ending = run_on_screen(edit app) catch e {
     return io.report(1, "snow: can't use the terminal: {e}")
   }

@@ -13,8 +13,8 @@ fn wait_for(terminal: net.Conn, edit screen: tui.Pane, text: Str) {
   }
 }
 
-fn main() {
-  program = settings.program("PROGRAM") else panic("PROGRAM isn't set")
+// Starts the game and closes its guide, lets `play` go on from there, and then quits.
+fn run_game<E>(command: exec.Command, play: fn(net.Conn, edit tui.Pane) fails E) {
   options = exec.Start {
     input: :terminal,
     output: :terminal,
@@ -23,11 +23,20 @@ fn main() {
     input_permit: exec.any_input(),
   }
 
-  :started(child) = exec.start("{program} 1", options) else panic("it didn't start")
+  :started(child) = exec.start(command, options) else panic("it didn't start")
   terminal = Exec.stream(child, :input) else panic("it has no terminal")
   var screen = tui.Pane.new(80, 24, 0)
   wait_for(terminal, edit screen, "Last night a fox")
   terminal.add("\r".bytes)
+  play(terminal, edit screen)
+  terminal.add("q".bytes)
+
+  // Read to the end, since it can't end while the terminal's buffer is full.
+  while tasks.limit_waits(10s, () => terminal.next()) is not none {}
+  if not exec.wait_for_end(child) is :exited(0) { panic("it didn't end cleanly") }
+}
+
+fn play_early(terminal: net.Conn, edit screen: tui.Pane) {
   wait_for(terminal, edit screen, "wood 1")
   terminal.add(" ".bytes)
   wait_for(terminal, edit screen, "kneeling")
@@ -42,9 +51,19 @@ fn main() {
   wait_for(terminal, edit screen, "n next wood")
   terminal.add("\r".bytes)
   wait_for(terminal, edit screen, "You found 0 of 2")
-  terminal.add("q".bytes)
+}
 
-  // Read to the end, since it can't end while the terminal's buffer is full.
-  while tasks.limit_waits(10s, () => terminal.next()) is not none {}
-  if not exec.wait_for_end(child) is :exited(0) { panic("it didn't end cleanly") }
+// Wood 15's fright can't be read after 8:02, and wood 16 is fair at 8:30.
+fn play_late(terminal: net.Conn, edit screen: tui.Pane) {
+  wait_for(terminal, edit screen, "You set out at 8:02, since at 8:30")
+  terminal.add("sz\r\r".bytes)
+  wait_for(terminal, edit screen, "You found 0 of 2 in 0")
+  terminal.add("n".bytes)
+  wait_for(terminal, edit screen, "walking  8:30")
+}
+
+fn main() {
+  program = settings.path("PROGRAM") else panic("PROGRAM isn't set")
+  run_game("{program} 1", (terminal, edit screen) => play_early(terminal, edit screen))
+  run_game("{program} 15 --late 90", (terminal, edit screen) => play_late(terminal, edit screen))
 }
