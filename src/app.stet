@@ -20,6 +20,10 @@ pub type App {
   // What came of her last action, if there's anything to say.
   pub readonly notice: Text = "",
 }
+  // In every wood, she sets out as late as she first asked to, or as near to that as is fair.
+  claim @walk.set_out == @walk.mystery.latest_fair_start(@late)
+  claim every method { @late == old @late }
+
   // The night stays hidden until both marks are placed.
   claim @replay is none or (@walk.marks.has(:startled) and @walk.marks.has(:sleeping))
 
@@ -38,6 +42,11 @@ pub type App {
   }
 
 pub fn App.new(seed: u64, late: Lateness = 0) -> App {
+  claim result.seed == seed and result.late == late
+
+  // A wood has one night, however late she is.
+  claim identical(result.walk.mystery, Frozen.of(Mystery.generate(seed)))
+
   walk = Walk(Mystery.generate(seed), late)
   asked = dawn + late * minute
   notice = if walk.set_out == asked {

@@ -82,6 +82,32 @@ pub fn Walk.new(take mystery: Mystery, late: Lateness = 0) -> Walk {
   walk
 }
 
+// Lying in never sends her after an answer that the snow has already wiped out: as she sets out,
+// there's a fox's print on it or beside it that's less than three and a half hours old.
+pub proof fn no_answer_is_snowed_under(walk: Walk, question: Question) {
+  spec truth = walk.mystery.night.snow
+  claim any step in truth.steps {
+    step.animal is :fox
+      and truth.wood.ground(step.to) is :snow
+      and grid.is_within(step.to, walk.mystery.event(question).place, 1)
+      and walk.set_out - step.time < 3 * 3600 + 1800
+  }
+
+  prove every step in truth.steps {
+    if truth.readable(step.to, walk.set_out).has(step) {
+      truth.wood.ground(step.to) is :snow and walk.set_out - step.time < 3 * 3600 + 1800
+    }
+  }
+
+  prove any step in truth.steps {
+    step.animal is :fox
+      and grid.is_within(step.to, walk.mystery.event(question).place, 1)
+      and truth.readable(step.to, walk.set_out).has(step)
+  } by {
+    cases question
+  }
+}
+
 // Walks or crawls one square. Returns false if something's in the way, which takes no time.
 pub fn Walk.go(edit self, heading: Heading) -> Bool {
   claim result
