@@ -2,7 +2,7 @@
 
 ## Open questions
 1. **What should `--late` do when the night is no longer fair by then?** The ticket keeps each wood's night, but by the time that she asks for, the fright's prints may have filled, or a chase may have outlasted its creeping. That would break SPEC.md and rules 3 and 7. Of woods 0 to 999, it happens in 84 at `--late 30`, 91 at `--late 60` and 599 at `--late 90`. For now the rules win, and she sets out at the latest minute before that which is fair. The game could refuse such a walk instead, or the rules could be about 7:00 alone.
-2. **Should a late walk leave her time to reach the fright?** For now rules 3 and 7 are about the moment when she sets out, and "I can walk to that print" means that there's a way there. From 7:00 she has about an hour to spare. On a late walk the fright's prints may fill before she arrives, and that's likely whenever they're the reason that she sets out early. Allowing for the way there would move more walks, by up to nine minutes.
+2. **Should a late walk leave her time to reach the fright?** For now rules 3 and 7 are about the moment when she sets out, and "I can walk to that print" means that there's a way there. From 7:00 she has about an hour to spare. On a late walk the fright's prints may fill before she arrives: going straight there, she's too late for its walking print in none of those woods at `--late 30`, 89 at `--late 60` and 584 at `--late 90`. Allowing for the way there, which takes up to eight minutes, would move some walks that are fair as the rules are written.
 
 ## Rules that must always hold
 1. Every print that I find comes from a step that an animal really took, on that square.

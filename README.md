@@ -3,8 +3,9 @@
 A tracking game for the terminal. Before dawn, a fox, three hares and a deer live out a hidden night in a generated wood. You walk the snow afterward, kneeling to read each print's stride and heading, and which print lies on top. Mark where the fox was startled and where it now sleeps, before fresh flakes fill the evidence. Then watch the true night replayed.
 
     stet build
-    tmp/main        # a wood at random
-    tmp/main 42     # wood 42, which is the same every time
+    tmp/main                # a wood at random
+    tmp/main 42             # wood 42, which is the same every time
+    tmp/main 42 --late 60   # the same wood and night, from 8:00
 
 It needs a terminal with Unicode, of 80 by 24 or more. It can be played without color.
 
@@ -23,7 +24,12 @@ It needs a terminal with Unicode, of 80 by 24 or more. It can be played without 
 
 The notebook lets you study what you noted on your knees, and no time passes while it's open. It has a page each for the fox, the hares and the deer. A page shows that species' latest print in each note, even under another animal's: `c` for a creep, `w` for a walk or `r` for a run, and then its heading. A capital says that the note has several of that species. The panel gives the whole note under the cursor, and in the replay it adds when each step was taken and why.
 
-The fox also runs when it hunts, and visits thickets that it doesn't sleep in. The field guide, which opens the game, says how to tell. Every night has the prints that you need for that at 7:00, when your walk begins, but that's promised for 7:00 alone. Snow goes on falling, and may fill a stalk before its chase, even before you can get there.
+The fox also runs when it hunts, and visits thickets that it doesn't sleep in. The field guide, which opens the game, says how to tell. Every night has the prints that you need for that when your walk begins, but that's promised for that moment alone. Snow goes on falling, and may fill a stalk before its chase, even before you can get there.
+
+## Setting out late
+For a harder walk, `--late MINUTES` asks to set out that long after 7:00. It takes a whole number from 0 to 90, before or after the wood's number or without one, and the next wood is asked for with the same. The wood and its night don't change, so you can compare your walk with a friend's early one. More snow has fallen, and that's all. The replay still runs from 3:00 to 7:00, and its summary counts your minutes from when you set out.
+
+You may have to set out sooner than you asked. If by then the fright's prints would have filled, or a chase would have lost all its creeping, you set out at the latest minute that's still fair, and the line under the map says so. That happens in about one wood in ten at `--late 60`, and six in ten at `--late 90`. It leaves no time for the way there, so from about 8:00 the fright's own prints may fill before you reach them.
 
 ## What's proved
 **The night**
@@ -37,9 +43,11 @@ The fox also runs when it hunts, and visits thickets that it doesn't sleep in. T
 - A print that can't be read any more never becomes readable again, and no print fills before an older one. The walk's clock never goes back.
 
 **The questions**
-- Each question is about an event of that night, whose prints can be read at 7:00, if only under others. For the fright those are the fox's last step before it, which is a walking one onto the spot, and a bound of the fleeing fox from there. For its sleep it's a step beside its bed.
-- If any bound of a chase can be read at 7:00, so can a creeping print that the fox made before it, with nothing but creeping and chasing in between.
-- A night is thrown away only if it breaks one of those two rules.
+- Each question is about an event of that night, whose prints can be read at 7:00 and when you set out, if only under others. For the fright those are the fox's last step before it, which is a walking one onto the spot, and a bound of the fleeing fox from there. For its sleep it's a step beside its bed.
+- If any bound of a chase can be read at either of those times, so can a creeping print that the fox made before it, with nothing but creeping and chasing in between.
+- A night is thrown away only if it breaks one of those two rules at 7:00. A wood's night is the same however late you are.
+- In every wood of a sitting, you set out at the time that you asked for if both rules hold then, and otherwise at the latest whole minute before it when they do, which is never before 7:00.
+- As you set out, each answer has a fox's print on it or beside it that's less than three and a half hours old.
 - You can walk from the gate to those prints, and to every other open square, in 77 moves or fewer.
 
 **The walk**
@@ -67,8 +75,9 @@ The proofs about the screen stop at which print, animal, verdict or message is c
 ## What's only tested
 - That the animals' trails are unbroken and avoid the trees, that each event is recorded where the fox was, that the fox and a hare both run when the replay tells of a chase, and that the fox is startled once and stays in its bed.
 - That the fox walks between hunts, so that the creeping before a chase is from that chase's own stalk.
-- That the bound which the fright left is the fox's first, and that you can reach it, and the step beside the bed, before they fill.
-- That a fair night turns up for every wood's number, that the wood keeps the first one, and that the guide's advice solves most nights.
+- That the bound which the fright left is the fox's first, and that from 7:00 you can reach it, and the step beside the bed, before they fill.
+- That a fair night turns up for every wood's number, that the wood keeps the first one, and that the guide's advice solves most nights at 7:00.
+- Reading `--late` from the command line, what the screen says about when you set out, and that a late walk and an early one find the same prints and dents at the same time on the clock.
 - Which squares you've seen.
 - All the keys, and what's on the screen: the letters and arrows, the prints' shapes, the color of a character that two prints share, and the panels. The walk's map, the replay's and the notebook's pages are compared, square by square, with a plain model of the night.
 - That the notebook's panel shows a note as kneeling showed it, close-up and all. The close-up's flakes are scattered by each step's time, as they are when you kneel.

@@ -13,7 +13,7 @@ import ./view
 // Reading the Snow: follow the prints, and work out what the fox did last night.
 data Options {
   wood: u64?,          // the number of the wood to walk, or else one at random
-  late: Lateness = 0,  // set out this long after 7:00, or sooner to save a clue
+  late: Lateness = 0,  // set out this long after 7:00, or sooner if that would be unfair
 }
 
 Options is cli.Cli { wood as "WOOD", late as "--late MINUTES" }
