@@ -24,12 +24,12 @@ It needs a terminal with Unicode, of 80 by 24 or more. It can be played without 
 
 The notebook lets you study what you noted on your knees, and no time passes while it's open. It has a page each for the fox, the hares and the deer. A page shows that species' latest print in each note, even under another animal's: `c` for a creep, `w` for a walk or `r` for a run, and then its heading. A capital says that the note has several of that species. The panel gives the whole note under the cursor, and in the replay it adds when each step was taken and why.
 
-The fox also runs when it hunts, and visits thickets that it doesn't sleep in. The field guide, which opens the game, says how to tell. Every night has the prints that you need for that when your walk begins, but that's promised for that moment alone. Snow goes on falling, and may fill a stalk before its chase, even before you can get there.
+The fox also runs when it hunts, and visits thickets that it doesn't sleep in. The field guide, which opens the game, says how to tell. When your walk begins, there are prints to read at the fright and beside the bed, and some creeping before any chase that can be read. Other prints may be lost already, such as the end of a stalk or the way out of a thicket. Snow goes on falling, and may fill a stalk before its chase, even before you can get there.
 
 ## Setting out late
 For a harder walk, `--late MINUTES` asks to set out that long after 7:00. It takes a whole number from 0 to 90, before or after the wood's number or without one, and the next wood is asked for with the same. The wood and its night don't change, so you can compare your walk with a friend's early one. More snow has fallen, and that's all. The replay still runs from 3:00 to 7:00, and its summary counts your minutes from when you set out.
 
-You may have to set out sooner than you asked. If by then the fright's prints would have filled, or a chase would have lost all its creeping, you set out at the latest minute that's still fair, and the line under the map says so. That happens in about one wood in ten at `--late 60`, and six in ten at `--late 90`. It leaves no time for the way there, so from about 8:00 the fright's own prints may fill before you reach them.
+You may have to set out sooner than you asked. If by then the fright's prints would have filled, or a chase would have lost all its creeping, you set out at the latest minute that's still fair, and the line under the map says so. That happens in about one wood in ten at `--late 60`, and six in ten at `--late 90`. No time is allowed for the way there, so from about 8:00 the fright's own prints may fill before you reach them, with or without that message. At `--late 90`, its walking print does so in over half of all woods.
 
 ## What's proved
 **The night**
@@ -43,29 +43,31 @@ You may have to set out sooner than you asked. If by then the fright's prints wo
 - A print that can't be read any more never becomes readable again, and no print fills before an older one. The walk's clock never goes back.
 
 **The questions**
-- Each question is about an event of that night, whose prints can be read at 7:00 and when you set out, if only under others. For the fright those are the fox's last step before it, which is a walking one onto the spot, and a bound of the fleeing fox from there. For its sleep it's a step beside its bed.
-- If any bound of a chase can be read at either of those times, so can a creeping print that the fox made before it, with nothing but creeping and chasing in between.
-- A night is thrown away only if it breaks one of those two rules at 7:00. A wood's night is the same however late you are.
-- In every wood of a sitting, you set out at the time that you asked for if both rules hold then, and otherwise at the latest whole minute before it when they do, which is never before 7:00.
+- The night is *fair* at 7:00, and when you set out. That means three things:
+  - The fright is an event of that night, and two of its prints can be read, if only under others: the fox's last step before it, which is a walking one onto the spot, and a bound of the fleeing fox from there.
+  - Going to sleep is an event of that night too, and a step beside the bed can be read.
+  - If any bound of a chase can be read, so can a creeping print that the fox made before it, with nothing but creeping and chasing in between. It may be just one print, several squares from where the fox sprang.
+- A night that's fair at 7:00 is never judged unfair, and a wood's night is the same however late you are.
+- In each wood that you play, you set out at the time that you asked for if the night is fair then. Otherwise you set out at the latest whole minute before it that's fair, which is never before 7:00.
 - As you set out, each answer has a fox's print on it or beside it that's less than three and a half hours old.
-- You can walk from the gate to those prints, and to every other open square, in 77 moves or fewer.
+- You can walk from the gate to any square of snow or ice in 77 moves or fewer. Nothing proves that a print lasts until you get there, and some don't.
 
 **The walk**
 - You can move exactly when the next square is snow or ice. Walking a square takes 6 seconds, and kneeling or crawling takes 30.
 - Kneeling notes your square and the eight around it, and no others. A note holds the time when you first knelt by its square and exactly the prints that could be read then, and never changes.
 - Where neither you nor a mark is in the way, the map shows the latest print that you noted on a square, or else the snow as it is now. A square that you haven't seen shows only fog, and a drifting flake hides nothing.
 - While you stand, the panel asks you to kneel and read exactly when your square has a print that can be read at that moment. It says "Only a dent" exactly when the top print is past reading but not yet gone. A print can still fill in the 30 seconds that kneeling takes.
-- In the close-up, a dot never belongs to a print if a later one was pressed there.
+- In the close-up that you see when you kneel, an earlier print never shows through a later one.
 
 **The notebook**
 - On a square that you've seen and noted, a page shows the latest print of its species in the note, or else ground with no dent, whatever the time. Any other square shows only fog, or the snow as it is now. You and your marks cover the page, except under the cursor.
-- A print's letter and arrow depend only on its gait, its heading and whether the note has more of its species. Its words in the panel, without the line that the replay adds, depend only on its species, heading, stride, clarity and place in the pile. That the line is left out until you hand in is only tested.
-- While it's open, nothing about your walk can change but your marks, and a replay stays where it is. Once you've handed in, nothing about your walk can change.
+- A print's letter and arrow depend only on its gait, its heading and whether the note has more of its species. Its words in the panel depend only on its species, heading, stride, clarity and place in the pile, apart from the replay's line with the step's time and purpose. That this line is left out until you hand in is only tested.
+- While it's open, nothing about your walk can change but your marks, and a replay stays where it is. Once you've handed in, nothing about your walk can change until you go on to the next wood.
 - It puts a mark on the cursor's square if that's snow or ice that you've seen, and otherwise leaves the marks alone.
 
 **The replay**
 - Its snow at each moment has just the steps that your night had recorded by then. Each square shows the first of these that's on it: an answer that has been reached, an animal whose last step came down there, your mark, the latest print, or the ground.
-- A mark that you place on the walk goes where you stand. No mark can move once it's handed in. Its verdict reads "Found it!" within two squares of its event, "Close." within five, and otherwise "Missed." The number of squares off is measured from the mark.
+- A mark that you place on the walk goes where you stand. No mark can move once it's handed in. Its verdict reads "Found it!" within two squares of its event, "Close." within five, and otherwise "Missed." The number of squares off is the distance from the mark to the event, where a diagonal counts as one.
 
 The proofs about the screen stop at which print, animal, verdict or message is chosen. Turning that into characters and colors, and putting those on the screen, is only tested. A proof also says nothing about a call that panics or never ends, such as one for a time near the end of a 64-bit number's range.
 
