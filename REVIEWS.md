@@ -17,3 +17,19 @@ These keep the rules as NOTES.md has them, but could hurt a player. The worst is
 4. **`--late` often starts sooner than the ticket says.** `1 --late 90` begins at 7:59, and `43 --late 4` at 7:00, each with a message. I got the same counts as NOTES.md's question 1: 84, 91 and 599 of 1,000.
 
 A small thing: only the last `--late` is checked, so `42 --late soon --late 5` plays from 7:05.
+
+## 2027-01-06, of 1a3af73
+**No bug found.** This review looked where the one above didn't: at the bed, the maps, the replay's story and the terminal. Squares and keys are given as above.
+
+### What I tried
+- Woods 0 to 19,999: the prints into and out of every thicket, and the pile at the fright. The fox's first bound and its last step before the bed can always be read at 7:00, no event shares its minute with another, and no animal gets stuck pacing.
+- 30 games of the built program, early and late, at six sizes from 80 by 24 to 200 by 60. Every square of 900 maps matched a separate model: on the walk, on all three pages of the notebook, and while winding the replay both ways.
+- Ctrl-C, Ctrl-Z and `fg`, four signals, a closed terminal, no terminal, odd values of `TERM`, sizes from 0 by 0 to 1,000 by 300, and 40 KB of random bytes as keys. It never panicked or hung. It stayed at about 3 MB through a whole replay and 500 woods in one sitting.
+
+### For the owner to decide
+These keep the rules as NOTES.md has them, but could hurt a player. The worst is first, and the counts are of woods 0 to 19,999 at 7:00.
+
+1. **The guide's "It sleeps in the thicket that it didn't leave" can rule out the bed.** In 5,460 woods, over a quarter, the fox searched its bed's thicket earlier and left a readable print on the way out. In 544 of those, she can read at least as many ways out as in. In wood 44, `kuuuuuuuuuuuuk`, space and `k` shows the only way out, a blurred fox ↗ on (24, 14), and `jj` shows the only readable way in, a crisp fox ← on (24, 16). The fox is asleep in there. The fresher print tells her so, but the guide never says that a fox may come back. Should it say "the thicket that it entered last"?
+2. **A thicket that the fox left can look like the bed,** as README.md warns. In 79 woods, one has a readable way in and no readable way out, though the trail nearly always picks up a square further on. In 18 of them the real bed has a way out too, so the guide points to the wrong thicket. In wood 7127, `kkkkuuuuuuu` and space shows the fox walking up to the thicket at (20, 19). Its way out is trampled, and a mark there is "Missed.", 10 squares off.
+3. **The fright can look like a chase.** In 159 woods the fox later creeps over the very square, so the fox's page shows `C` there and the walking print is underneath. In wood 259, press `lllllluuuuuuuuuuuu`, space and `o`. In 28 of them, such as (10, 13) in wood 1310, a chase springs from that square as well.
+4. **A print can fill while she kneels to it,** as README.md warns. In wood 0, `kkkkkkkkykkkkkuuukkkuuuu` gives "Kneel to read it.", and space then gives "Only a dent", with the clock at 7:02 both times. Should the panel allow for the 30 seconds?
