@@ -843,3 +843,30 @@ test "however late she asks for, it's the wood's own night, and fair at the time
   expect (now == asked) == plain.is_fair(truth, asked)
   expect (now == asked) == opening.lines()[22].is_blank()
 }
+
+// Returns the lines of the panel that come under the close-up as she kneels, without their rulers.
+fn read_kneeling(screen: Str) -> List<Text> {
+  panel(screen)[10..16].map(line => Text(line.replace("━", "").trim())).filter(line => line != "")
+}
+
+test "a late walk leaves her time to read the fright's walking print, and then its bound" {
+  var player = Player(400, late: 60)
+  opening = player.press("")
+  at_fright = player.press("kkkkkkkkkkkkykkuuuu ")
+  expect read_kneeling(at_fright) == ["fox ↙ blurred", "45 cm"]
+  expect at_fright.contains("kneeling  7:52") and player.app.walk.at == Square { x: 15, y: 10 }
+
+  at_bound = player.press("nnn")
+  expect read_kneeling(at_bound) == ["fox ↘ blurred", "125 cm"]
+  expect at_bound.contains("kneeling  7:53") and player.app.walk.at == Square { x: 18, y: 13 }
+  expect opening.lines()[22].trim()
+    == "You set out at 7:50, since at 8:00 the snow would hide a clue that you need."
+}
+
+test "the latest walk leaves her time to read the fright's walking print under a hare's" {
+  var player = Player(0, late: 90)
+  expect player.press("").contains("walking  7:57")
+  screen = player.press("kkkkkkkkukkyyyyyyy ")
+  expect read_kneeling(screen) == ["top: hare ↘ softened", "50 cm", "under: fox ↙ blurred", "46 cm"]
+  expect screen.contains("kneeling  7:59") and player.app.walk.at == Square { x: 6, y: 11 }
+}
