@@ -24,6 +24,9 @@ pub type Lateness = Int where 0 <= it <= 90
 // The claims have their own 7:00, so that a slip in `dawn` can't change them.
 const seven = 7 * 3600
 
+// A time that she can ask to set out at.
+pub type Start = Time where seven <= it <= seven + 90 * 60
+
 pub type Mystery { pub readonly night: Night, startle: Event, sleep: Event }
   // A walk can always begin at 7:00.
   claim is_fair(@night, :startled, @startle, seven)
@@ -221,16 +224,19 @@ pub fn Mystery.event(self, question: Question) -> Event {
   }
 }
 
-// She can walk from the gate to a print of each event that can be read as she sets out, in 77 moves
-// or fewer, which take less than eight minutes.
-pub proof fn evidence_is_in_reach(mystery: Mystery, question: Question, start: Time) {
-  require mystery.is_fair_at(start)
+// However late she sets out, she can walk from the gate to each clue in 77 moves or fewer, and it
+// can be read until she has had 6 seconds for each of those and 30 to kneel.
+pub proof fn evidence_is_in_reach(mystery: Mystery, question: Question, start: Start, now: Time) {
+  require mystery.is_fair_at(start), start <= now <= start + 77 * 6 + 30
 
   spec truth = mystery.night
   claim any step in truth.snow.steps {
-    is_evidence(truth, question, mystery.event(question), step, start)
+    is_evidence(truth, question, mystery.event(question), step, now)
       and truth.snow.wood.is_in_reach(step.to, 77)
   }
+
+  claim shows_walk_up_to(truth.snow, mystery.event(:startled), now)
+    and truth.snow.wood.is_in_reach(mystery.event(:startled).place, 77)
 
   prove every square: Square {
     if truth.snow.wood.ground(square) is :snow { truth.snow.wood.is_in_reach(square, 77) }

@@ -157,28 +157,37 @@ test "a mark can be moved, and both are needed" {
   expect walk.unmarked() is none and walk.marks.get(:sleeping) == walk.at
 }
 
-test "if she goes straight there, she can still read the fox's first bound" (seed: u64) {
-  var walk = Walk(Mystery.generate(seed))
-  bound = walk.mystery.night.snow.steps.first_where(
-    step => step.animal is :fox and step.motive is :fleeing
-  ) else panic("none")
-  walk.go_to(bound.to)
+// Whether she reads this print if she goes straight to it from the gate, and kneels.
+fn reads_in_time(solved: Mystery, late: Lateness, print: Step) -> Bool {
+  var walk = Walk(solved, late)
+  walk.go_to(print.to)
   walk.kneel_or_stand()
-  expect walk.prints_here().has(bound)
+  walk.prints_here().has(print)
 }
 
-test "if she goes straight there, she can still read a step of the fox's beside its bed" (
+test "however late she is, she has time to read the fright's walking print or its first bound" (
   seed: u64,
+  late: Lateness,
 ) {
-  var walk = Walk(Mystery.generate(seed))
-  truth = copy walk.mystery.night
-  bed = walk.mystery.event(:sleeping).place
-  prints = bed.around(1).flat_map(square => plain.readable(truth, square, dawn))
+  solved = Mystery.generate(seed)
+  trail = solved.night.snow.steps.filter(step => step.animal is :fox)
+  bolt = trail.find_where(step => step.motive is :fleeing) else panic("none")
+  for asked in [0, late, 90] {
+    expect reads_in_time(solved, asked, trail[bolt - 1])
+    expect reads_in_time(solved, asked, trail[bolt])
+  }
+}
+
+test "however late she is, she has time to read a step of the fox's beside its bed" (
+  seed: u64,
+  late: Lateness,
+) {
+  solved = Mystery.generate(seed)
+  bed = solved.event(:sleeping).place
+  prints = bed.around(1).flat_map(square => plain.readable(solved.night, square, dawn))
   step = prints.first_where(print => print.animal is :fox and print.motive is :going_to_bed)
     else panic("none")
-  walk.go_to(step.to)
-  walk.kneel_or_stand()
-  expect walk.prints_here().has(step)
+  for asked in [0, late, 90] { expect reads_in_time(solved, asked, step) }
 }
 
 test "she never stands in a tree or a thicket, and leaves no prints" (
