@@ -1,9 +1,5 @@
 # Notes
 
-## Open questions
-1. **What should `--late` do when the night is no longer fair by then?** The ticket keeps each wood's night, but by the time that she asks for, the fright's prints may have filled, or a chase may have outlasted its creeping. That would break SPEC.md and rules 3 and 7. Of woods 0 to 999, it happens in 84 at `--late 30`, 91 at `--late 60` and 599 at `--late 90`. For now the rules win, and she sets out at the latest minute before that which is fair. The game could refuse such a walk instead, or the rules could be about 7:00 alone.
-2. **Should a late walk leave her time to reach the fright?** For now rules 3 and 7 are about the moment when she sets out, and "I can walk to that print" means that there's a way there. From 7:00 she has about an hour to spare. On a late walk the fright's prints may fill before she arrives: going straight there, she's too late for its walking print in none of those woods at `--late 30`, 89 at `--late 60` and 584 at `--late 90`. Allowing for the way there, which takes up to eight minutes, would move some walks that are fair as the rules are written.
-
 ## Rules that must always hold
 1. Every print that I find comes from a step that an animal really took, on that square.
 2. A later print always lies over an earlier one.
@@ -19,11 +15,13 @@
 12. Using the notebook changes nothing but my marks, and after I hand in, not even those.
 13. Without `--late`, every wood plays just as it does with `--late 0`, from 7:00.
 14. On a late walk I find just the snow that an early walker would find in that wood at the same time on the clock.
+15. However late I set out, if I walk straight to the fright's walking print, its bound or the step beside the bed, and kneel, I can read it.
 
 ## Other rules
 - The night runs from 3:00 to 7:00, and after that only snow falls. The fox is startled once, by the deer or by snow falling from a pine, and never catches a hare.
+- A start is fair if rules 3 and 7 hold then, and the fright's walking print, a bound from that spot and a step beside the bed can all still be read ten minutes later. Chases are judged only at the start itself.
 - A night that's unfair at 7:00 is thrown away before she sees it, and another is lived, so she's always asked both questions. `--late` has no say in which night is kept.
-- The walk begins `--late` minutes after 7:00. If rule 3 or 7 wouldn't hold then, it begins at the latest whole minute before that when both do, and the message under the map says so. That goes for a wood at random too.
+- The walk begins `--late` minutes after 7:00. If that start is unfair, it begins at the latest whole minute before it that's fair, and the message under the map says so. That goes for a wood at random too.
 - The replay's summary counts her minutes from when she really set out, and gives that time if it was after 7:00.
 - An animal needn't be home by 7:00. Its trail just ends where it then stands.
 - A print can be read for three and a half hours. It's then a dent for 40 minutes, and then gone.

@@ -29,7 +29,7 @@ The fox also runs when it hunts, and visits thickets that it doesn't sleep in. T
 ## Setting out late
 For a harder walk, `--late MINUTES` asks to set out that long after 7:00. It takes a whole number from 0 to 90, before or after the wood's number or without one, and the next wood is asked for with the same. The wood and its night don't change, so you can compare your walk with a friend's early one. More snow has fallen, and that's all. The replay still runs from 3:00 to 7:00, and its summary counts your minutes from when you set out.
 
-You may have to set out sooner than you asked. If by then the fright's prints would have filled, or a chase would have lost all its creeping, you set out at the latest minute that's still fair, and the line under the map says so. That happens in about one wood in ten at `--late 60`, and six in ten at `--late 90`. No time is allowed for the way there, so from about 8:00 the fright's own prints may fill before you reach them, with or without that message. At `--late 90`, its walking print does so in over half of all woods.
+You may have to set out sooner than you asked. If the fright's prints wouldn't last another ten minutes, or a chase would have lost all its creeping, you set out at the latest minute that's still fair, and the line under the map says so. That happens in about three woods in ten at `--late 60`, and seven in ten at `--late 90`. Ten minutes is enough to walk straight to any square and kneel, but not to search the wood.
 
 ## What's proved
 **The night**
@@ -44,13 +44,13 @@ You may have to set out sooner than you asked. If by then the fright's prints wo
 
 **The questions**
 - The night is *fair* at 7:00, and when you set out. That means three things:
-  - The fright is an event of that night, and two of its prints can be read, if only under others: the fox's last step before it, which is a walking one onto the spot, and a bound of the fleeing fox from there.
-  - Going to sleep is an event of that night too, and a step beside the bed can be read.
-  - If any bound of a chase can be read, so can a creeping print that the fox made before it, with nothing but creeping and chasing in between. It may be just one print, several squares from where the fox sprang.
+  - The fright is an event of that night, and two of its prints can be read for the next ten minutes, if only under others: the fox's last step before it, which is a walking one onto the spot, and a bound of the fleeing fox from there.
+  - Going to sleep is an event of that night too, and a step beside the bed can be read for as long.
+  - If any bound of a chase can be read at that moment, so can a creeping print that the fox made before it, with nothing but creeping and chasing in between. It may be just one print, several squares from where the fox sprang.
 - A night that's fair at 7:00 is never judged unfair, and a wood's night is the same however late you are.
 - In each wood that you play, you set out at the time that you asked for if the night is fair then. Otherwise you set out at the latest whole minute before it that's fair, which is never before 7:00.
 - As you set out, each answer has a fox's print on it or beside it that's less than three and a half hours old.
-- You can walk from the gate to any square of snow or ice in 77 moves or fewer. Nothing proves that a print lasts until you get there, and some don't.
+- You can walk from the gate to any square of snow or ice in 77 moves or fewer. However late you set out, the fright's walking print, its bound and a step beside the bed last long enough for you to walk that far and kneel. Other prints may not.
 
 **The walk**
 - You can move exactly when the next square is snow or ice. Walking a square takes 6 seconds, and kneeling or crawling takes 30.
@@ -77,7 +77,7 @@ The proofs about the screen stop at which print, animal, verdict or message is c
 ## What's only tested
 - That the animals' trails are unbroken and avoid the trees, that each event is recorded where the fox was, that the fox and a hare both run when the replay tells of a chase, and that the fox is startled once and stays in its bed.
 - That the fox walks between hunts, so that the creeping before a chase is from that chase's own stalk.
-- That the bound which the fright left is the fox's first, and that from 7:00 you can reach it, and the step beside the bed, before they fill.
+- That the bound which the fright left is the fox's first, and that playing the moves of a shortest way to each of those three prints, early or late, does end in reading it.
 - That a fair night turns up for every wood's number, that the wood keeps the first one, and that the guide's advice solves most nights at 7:00.
 - Reading `--late` from the command line, what the screen says about when you set out, and that a late walk and an early one find the same prints and dents at the same time on the clock.
 - Which squares you've seen.

@@ -21,6 +21,9 @@ pub type Verdict = found | close | missed
 // How many minutes after 7:00 she asks to set out.
 pub type Lateness = Int where 0 <= it <= 90
 
+// The answers' prints have to last this long after she sets out, so that she can get to them.
+const time_to_get_there = 10 * minute
+
 // The claims have their own 7:00, so that a slip in `dawn` can't change them.
 const seven = 7 * 3600
 
@@ -33,19 +36,20 @@ pub type Mystery { pub readonly night: Night, startle: Event, sleep: Event }
   claim is_fair(@night, :sleeping, @sleep, seven)
   claim no_chase_misleads(@night.snow, seven)
 
-// Whether a walk may begin at this time. The game asks only about events that left a print that's
-// still readable then, and creeping is how she tells a chase from the fright.
-pub spec fn Mystery.is_fair_at(self, now: Time) -> Bool {
-  is_fair(@night, :startled, @startle, now)
-    and is_fair(@night, :sleeping, @sleep, now)
-    and no_chase_misleads(@night.snow, now)
+// Whether a walk may begin at this time. The game asks only about events that left a print that she
+// has time to read, and creeping is how she tells a chase from the fright.
+pub spec fn Mystery.is_fair_at(self, start: Start) -> Bool {
+  is_fair(@night, :startled, @startle, start)
+    and is_fair(@night, :sleeping, @sleep, start)
+    and no_chase_misleads(@night.snow, start)
 }
 
-// The fright has to have left two prints: the walk onto its square, and a bound from it.
-spec fn is_fair(night: Night, question: Question, event: Event, now: Time) -> Bool {
+// The event's prints can still be read ten minutes after the start. The fright has to have left
+// two: the walk onto its square, and a bound from it.
+spec fn is_fair(night: Night, question: Question, event: Event, start: Start) -> Bool {
   night.events.has(event)
-    and (any step in night.snow.steps { is_evidence(night, question, event, step, now) })
-    and if question is :startled { shows_walk_up_to(night.snow, event, now) }
+    and (any step in night.snow.steps { is_evidence(night, question, event, step, start + 600) })
+    and if question is :startled { shows_walk_up_to(night.snow, event, start + 600) }
 }
 
 // Whether the fox's last step before the event was a walking one onto its square, and can be read.
@@ -126,14 +130,15 @@ fn fair_event(night: Night, question: Question) -> Event? {
   night.events.first_where(event => can_ask(night, question, event, dawn))
 }
 
-fn can_ask(night: Night, question: Question, event: Event, now: Time) -> Bool {
-  claim if night.events.has(event) { result == is_fair(night, question, event, now) }
+fn can_ask(night: Night, question: Question, event: Event, start: Start) -> Bool {
+  claim if night.events.has(event) { result == is_fair(night, question, event, start) }
 
+  needed_until = start + time_to_get_there
   answers(event, question)
     and night.snow.steps.any(step => {
-      is_left_by(step, question, event) and can_read(night.snow, step, now)
+      is_left_by(step, question, event) and can_read(night.snow, step, needed_until)
     })
-    and (question is not :startled or can_read_walk_up_to(night.snow, event, now))
+    and (question is not :startled or can_read_walk_up_to(night.snow, event, needed_until))
 }
 
 fn can_read_walk_up_to(lying: Snow, event: Event, now: Time) -> Bool {
@@ -192,7 +197,7 @@ pub fn Mystery.generate(seed: u64) -> Mystery {
 // Returns the time that she asks for if the night is still fair then, or else the latest minute
 // before it that is. Each minute has to be tried, since fairness comes and goes: a chase misleads
 // only from when its creeping fills until its own bounds do.
-pub fn Mystery.latest_fair_start(self, late: Lateness) -> Time {
+pub fn Mystery.latest_fair_start(self, late: Lateness) -> Start {
   claim @is_fair_at(result)
   claim seven <= result <= seven + 60 * late and result % 60 == 0
   claim every minutes in 0..=late {
@@ -207,12 +212,12 @@ pub fn Mystery.latest_fair_start(self, late: Lateness) -> Time {
   dawn
 }
 
-fn Mystery.can_start_at(self, now: Time) -> Bool {
-  claim result == @is_fair_at(now)
+fn Mystery.can_start_at(self, start: Start) -> Bool {
+  claim result == @is_fair_at(start)
 
-  can_ask(@night, :startled, @startle, now)
-    and can_ask(@night, :sleeping, @sleep, now)
-    and not has_misleading_chase(@night.snow, now)
+  can_ask(@night, :startled, @startle, start)
+    and can_ask(@night, :sleeping, @sleep, start)
+    and not has_misleading_chase(@night.snow, start)
 }
 
 pub fn Mystery.event(self, question: Question) -> Event {
@@ -237,6 +242,16 @@ pub proof fn evidence_is_in_reach(mystery: Mystery, question: Question, start: S
 
   claim shows_walk_up_to(truth.snow, mystery.event(:startled), now)
     and truth.snow.wood.is_in_reach(mystery.event(:startled).place, 77)
+
+  prove is_fair(truth, question, mystery.event(question), start) by { cases question }
+  prove shows_walk_up_to(truth.snow, mystery.event(:startled), start + 600)
+  prove every step in truth.snow.steps {
+    if is_fox_print(truth.snow, step, start + 600) {
+      is_fox_print(truth.snow, step, now) and truth.snow.wood.ground(step.to) is :snow
+    }
+  } by {
+    snow.prints_never_return(truth.snow, step.to, now, start + 600)
+  }
 
   prove every square: Square {
     if truth.snow.wood.ground(square) is :snow { truth.snow.wood.is_in_reach(square, 77) }

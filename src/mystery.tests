@@ -104,12 +104,24 @@ fn starts(seed: u64, asked: [Lateness]) -> List<Text> {
   asked.map(late => clock(mystery.latest_fair_start(late)))
 }
 
-test "she sets out before the fright's walking print fills, though its bound lasts longer" {
+test "she sets out over ten minutes before the fright's walking print fills, ahead of its bound" {
+  truth = Mystery.generate(0).night
+  expect plain.fright_shows_walking(truth, dawn + 67 * minute)
+  expect plain.answers_left_prints(truth, dawn + 68 * minute)
+  expect not plain.fright_shows_walking(truth, dawn + 68 * minute)
+  expect not plain.answers_left_prints(truth, dawn + 69 * minute)
+  expect starts(0, [56, 57, 58, 59, 90]) == ["7:56", "7:57", "7:57", "7:57", "7:57"]
+}
+
+test "a chase is judged as she sets out, and the fright ten minutes later" {
   truth = Mystery.generate(1).night
-  expect plain.answers_left_prints(truth, dawn + 60 * minute)
+  expect plain.fright_shows_walking(truth, dawn + 59 * minute)
   expect not plain.fright_shows_walking(truth, dawn + 60 * minute)
-  expect not plain.answers_left_prints(truth, dawn + 61 * minute)
-  expect starts(1, [59, 60, 61, 90]) == ["7:59", "7:59", "7:59", "7:59"]
+  for late in 47..=49 {
+    expect not plain.chases_show_creeping(truth, dawn + late * minute)
+  }
+
+  expect starts(1, [46, 49, 59, 60, 61, 90]).all(start => start == "7:46")
 }
 
 test "she doesn't set out while a chase has outlasted its creeping, but may once both have filled" {

@@ -102,8 +102,9 @@ pub fn answers_left_prints(truth: Night, now: Time = seven) -> Bool {
   bounds.any(step => can_read(truth, step, now)) and by_bed.any(step => can_read(truth, step, now))
 }
 
-pub fn is_fair(truth: Night, now: Time = seven) -> Bool {
-  answers_left_prints(truth, now)
-    and fright_shows_walking(truth, now)
-    and chases_show_creeping(truth, now)
+// The answers' prints have to last for ten minutes, and chases are judged as she sets out.
+pub fn is_fair(truth: Night, start: Time = seven) -> Bool {
+  answers_left_prints(truth, start + 600)
+    and fright_shows_walking(truth, start + 600)
+    and chases_show_creeping(truth, start)
 }

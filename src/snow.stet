@@ -24,7 +24,7 @@ pub fn clarity(step: Step, now: Time) -> Clarity {
   claim result.is_readable == (now - step.time < 3 * 3600 + 1800)
   claim (result is :filled) == (now - step.time >= 4 * 3600 + 600)
 
-  age = now - step.time
+  age = i128(now) - step.time  // It can't overflow, so a claim may ask about any time.
   if age < 80 * minute { return :crisp }
   if age < 150 * minute { return :softened }
   if age < readable_time { return :blurred }

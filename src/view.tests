@@ -813,11 +813,11 @@ test "a walk from 7:00 doesn't say when she set out" {
 test "she's told if she has to set out early, and the next wood goes by what she asked for" {
   var player = Player(15, late: 70)
   opening = player.press("")
-  expect opening.contains("walking  8:02")
+  expect opening.contains("walking  7:52")
   expect opening.lines()[22].trim()
-    == "You set out at 8:02, since at 8:10 the snow would hide a clue that you need."
+    == "You set out at 7:52, since at 8:10 the snow would hide a clue that you need."
   expect summary_text(player.press("sz\r\r"))
-    == "You found 0 of 2 in 0 minutes. The snow kept its secrets. You set out at 8:02."
+    == "You found 0 of 2 in 0 minutes. The snow kept its secrets. You set out at 7:52."
   next = player.press("n")
   expect next.contains("wood 16 ") and next.contains("walking  8:10")
   expect next.lines()[22].is_blank()

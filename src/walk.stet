@@ -1,7 +1,7 @@
 // The tracker's morning: where she is, what she has seen and noted, and where she has put her
 // marks.
 import ./grid { Heading, Square }
-import ./mystery { Lateness, Mystery, Question, Verdict }
+import ./mystery { Lateness, Mystery, Question, Start, Verdict }
 import ./snow { Clarity, Snow }
 import ./steps { Step, Time }
 import ./wood
@@ -21,7 +21,7 @@ pub data Note { time: Time, prints: List<Step> }
 pub type Walk {
   pub readonly mystery: Frozen<Mystery>,
   pub readonly at: Square = wood.gate,
-  pub readonly set_out: Time,
+  pub readonly set_out: Start,
   pub readonly now: Time,
   pub readonly is_kneeling: Bool = false,
   pub readonly marks: Map<Question, Square> = Map(),
@@ -94,7 +94,7 @@ pub proof fn no_answer_is_snowed_under(walk: Walk, question: Question) {
   }
 
   prove every step in truth.steps {
-    if truth.readable(step.to, walk.set_out).has(step) {
+    if truth.readable(step.to, walk.set_out + 600).has(step) {
       truth.wood.ground(step.to) is :snow and walk.set_out - step.time < 3 * 3600 + 1800
     }
   }
@@ -102,7 +102,7 @@ pub proof fn no_answer_is_snowed_under(walk: Walk, question: Question) {
   prove any step in truth.steps {
     step.animal is :fox
       and grid.is_within(step.to, walk.mystery.event(question).place, 1)
-      and truth.readable(step.to, walk.set_out).has(step)
+      and truth.readable(step.to, walk.set_out + 600).has(step)
   } by {
     cases question
   }

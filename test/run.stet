@@ -53,9 +53,9 @@ fn play_early(terminal: net.Conn, edit screen: tui.Pane) {
   wait_for(terminal, edit screen, "You found 0 of 2")
 }
 
-// Wood 15's fright can't be read after 8:02, and wood 16 is fair at 8:30.
+// Wood 17's latest fair start is 8:27, and wood 18 is fair at 8:30.
 fn play_late(terminal: net.Conn, edit screen: tui.Pane) {
-  wait_for(terminal, edit screen, "You set out at 8:02, since at 8:30")
+  wait_for(terminal, edit screen, "You set out at 8:27, since at 8:30")
   terminal.add("sz\r\r".bytes)
   wait_for(terminal, edit screen, "You found 0 of 2 in 0")
   terminal.add("n".bytes)
@@ -65,5 +65,5 @@ fn play_late(terminal: net.Conn, edit screen: tui.Pane) {
 fn main() {
   program = settings.path("PROGRAM") else panic("PROGRAM isn't set")
   run_game("{program} 1", (terminal, edit screen) => play_early(terminal, edit screen))
-  run_game("{program} 15 --late 90", (terminal, edit screen) => play_late(terminal, edit screen))
+  run_game("{program} 17 --late 90", (terminal, edit screen) => play_late(terminal, edit screen))
 }
