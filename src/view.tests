@@ -870,3 +870,43 @@ test "the latest walk leaves her time to read the fright's walking print under a
   expect read_kneeling(screen) == ["top: hare ↘ softened", "50 cm", "under: fox ↙ blurred", "46 cm"]
   expect screen.contains("kneeling  7:59") and player.app.walk.at == Square { x: 6, y: 11 }
 }
+
+test "the guide allows for a fox that came back to its thicket, and all its advice fits" {
+  var player = Player(44)
+  screen = player.press("?")
+  expect not screen.contains("didn't leave")
+  expect screen.lines()[0].trim() == "Reading the Snow"
+  expect screen.lines().filter_map(line => line.trim().strip_prefix("• ")) == [
+    "Standing, you see only dents. Kneel to read and note the prints around you.",
+    "A run leaves a print on every third square. Ice and brambles take none.",
+    "A hunting fox creeps, then runs. A startled fox runs straight from a walk.",
+    "The later print lies on top. A fox may leave a thicket on its own prints.",
+    "The fox may come back to a thicket that it has left.",
+    "It sleeps in the thicket that it entered last. Mark any square beside it.",
+    "Prints age from crisp to softened to blurred.",
+    "Crawling is slow, and the oldest prints fill first.",
+  ]
+
+  expect screen.contains("enter   hand in both marks, and watch the true night")
+  expect screen.contains("q quit") and player.press("\x1b[B\x1b[6~") == screen
+}
+
+test "a fox that left a thicket and came back has a fresher way in than its way out" {
+  var player = Player(44)
+  way_out = read_kneeling(player.press("kuuuuuuuuuuuuk k"))
+  expect player.app.walk.at == Square { x: 24, y: 14 }
+  expect way_out[0].starts_with("top: hare") and way_out[2..] == ["under: fox ↗ blurred", "40 cm"]
+  expect read_kneeling(player.press("jj")) == ["fox ← crisp", "40 cm"]
+  expect player.app.walk.at == Square { x: 24, y: 16 }
+  verdicts = panel(player.press("zs\r\r"))
+  expect verdicts[8] == "Found it!" and verdicts[9].starts_with("1 square off")
+}
+
+test "the way into the bed is fresher than that into a thicket whose way out is trampled" {
+  var astray = Player(7127), player = Player(7127)
+  expect read_kneeling(astray.press("kkkkuuuuuuu ")) == ["fox → blurred", "39 cm"]
+  expect read_kneeling(player.press("kkyy "))[..2] == ["top: fox ← crisp", "46 cm"]
+  expect player.app.walk.at == Square { x: 10, y: 25 }
+  verdicts = panel(player.press("zs\r\r"))
+  expect verdicts[8] == "Found it!" and verdicts[9].starts_with("1 square off")
+}
