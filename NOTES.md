@@ -23,6 +23,7 @@
 - A night that's unfair at 7:00 is thrown away before she sees it, and another is lived, so she's always asked both questions. `--late` has no say in which night is kept.
 - The walk begins `--late` minutes after 7:00. If that start is unfair, it begins at the latest whole minute before it that's fair, and the message under the map says so. That goes for a wood at random too.
 - The replay's summary counts her minutes from when she really set out, and gives that time if it was after 7:00.
+- The fox sleeps in the thicket that it entered last. The guide says so, and that prints age from crisp to softened to blurred. It fits at 80 by 24 without scrolling.
 - An animal needn't be home by 7:00. Its trail just ends where it then stands.
 - A print can be read for three and a half hours. It's then a dent for 40 minutes, and then gone.
 - Only the top three prints on a square can be read.

@@ -24,7 +24,7 @@ It needs a terminal with Unicode, of 80 by 24 or more. It can be played without 
 
 The notebook lets you study what you noted on your knees, and no time passes while it's open. It has a page each for the fox, the hares and the deer. A page shows that species' latest print in each note, even under another animal's: `c` for a creep, `w` for a walk or `r` for a run, and then its heading. A capital says that the note has several of that species. The panel gives the whole note under the cursor, and in the replay it adds when each step was taken and why.
 
-The fox also runs when it hunts, and visits thickets that it doesn't sleep in. The field guide, which opens the game, says how to tell. When your walk begins, there are prints to read at the fright and beside the bed, and some creeping before any chase that can be read. Other prints may be lost already, such as the end of a stalk or the way out of a thicket. Snow goes on falling, and may fill a stalk before its chase, even before you can get there.
+The fox also runs when it hunts, visits thickets that it doesn't sleep in, and may come back to one that it has left. The field guide, which opens the game, says how to tell. When your walk begins, there are prints to read at the fright and beside the bed, and some creeping before any chase that can be read. Other prints may be lost already, such as the end of a stalk or the way out of a thicket. Snow goes on falling, and may fill a stalk before its chase, even before you can get there.
 
 ## Setting out late
 For a harder walk, `--late MINUTES` asks to set out that long after 7:00. It takes a whole number from 0 to 90, before or after the wood's number or without one, and the next wood is asked for with the same. The wood and its night don't change, so you can compare your walk with a friend's early one. More snow has fallen, and that's all. The replay still runs from 3:00 to 7:00, and its summary counts your minutes from when you set out.
@@ -78,7 +78,7 @@ The proofs about the screen stop at which print, animal, verdict or message is c
 - That the animals' trails are unbroken and avoid the trees, that each event is recorded where the fox was, that the fox and a hare both run when the replay tells of a chase, and that the fox is startled once and stays in its bed.
 - That the fox walks between hunts, so that the creeping before a chase is from that chase's own stalk.
 - That the bound which the fright left is the fox's first, and that playing the moves of a shortest way to each of those three prints, early or late, does end in reading it.
-- That a fair night turns up for every wood's number, that the wood keeps the first one, and that the guide's advice solves most nights at 7:00.
+- That a fair night turns up for every wood's number, that the wood keeps the first one, that the guide's advice is true of the fox, and that it solves most nights at 7:00.
 - Reading `--late` from the command line, what the screen says about when you set out, and that a late walk and an early one find the same prints and dents at the same time on the clock.
 - Which squares you've seen.
 - All the keys, and what's on the screen: the letters and arrows, the prints' shapes, the color of a character that two prints share, and the panels. The walk's map, the replay's and the notebook's pages are compared, square by square, with a plain model of the night.

@@ -1,6 +1,6 @@
-import ./grid { Square }
 import ./mystery { Mystery }
-import ./steps { Motive, Step }
+import ./snow
+import ./steps { Motive, Step, minute }
 
 // These sentences rule out nothing that the fox might do. They're about the snow and the walk,
 // whose own modules check them, or they only say what a fox may do.
@@ -26,9 +26,18 @@ fn runs_from(trail: [Step], motive: Motive, gait: Gait) -> Bool {
 }
 
 // A thicket is two squares by two, and far from the others.
-fn is_in_bed_thicket(solved: Mystery, square: Square) -> Bool {
-  solved.night.snow.wood.ground(square) is :brambles
-    and square.distance(solved.event(:sleeping).place) <= 1
+fn entered_its_bed_last(solved: Mystery, trail: [Step]) -> Bool {
+  map = solved.night.snow.wood
+  trail.last_where(
+    step => map.ground(step.from) is not :brambles and map.ground(step.to) is :brambles
+  ) is some(entry) and entry.to.distance(solved.event(:sleeping).place) <= 1
+}
+
+// Returns the words that the panel has for this print as it ages.
+fn ages(step: Step) -> List<Text> {
+  var looks = List.filled_by(300, minutes => snow.clarity(step, step.time + minutes * minute))
+  looks.dedup()
+  looks.filter(look => look.is_readable).map(look => Text(look.name))
 }
 
 fn is_true_of(solved: Mystery, sentence: Str) -> Bool {
@@ -38,9 +47,10 @@ fn is_true_of(solved: Mystery, sentence: Str) -> Bool {
       trail.all(step => step.motive.gait is not :run or step.from.distance(step.to) == 3)
     "A hunting fox creeps, then runs" => runs_from(trail, :chasing, :creep)
     "A startled fox runs straight from a walk" => runs_from(trail, :fleeing, :walk)
-    "It sleeps in the thicket that it didn't leave" => trail.all(
-      step => not is_in_bed_thicket(solved, step.from) or is_in_bed_thicket(solved, step.to)
-    )
+    "It may come back to a thicket, and sleeps in the one that it entered last" =>
+      entered_its_bed_last(solved, trail)
+    "Prints age from crisp to softened to blurred" =>
+      trail.all(step => ages(step) == ["crisp", "softened", "blurred"])
     else => panic("nothing checks this advice: {sentence}")
   }
 }

@@ -1,4 +1,5 @@
 import ./plain
+import ./snow { Clarity }
 import ./steps { clock, minute }
 
 fn lived(seed: u64) -> Night {
@@ -146,9 +147,9 @@ test "a mark beside the fox's thicket finds it, and a mark beside another doesn'
 }
 
 // The rest plays the game by the field guide. It uses only what kneeling shows: a print's species,
-// place, heading and stride.
+// place, heading, stride and clarity.
 
-data Print { at: Square, from: Square, stride_cm: Int }
+data Print { at: Square, from: Square, stride_cm: Int, clarity: Clarity }
 
 fn fox_prints(mystery: Mystery) -> List<Print> {
   seen = grid.all_squares().flat_map(square => mystery.night.snow.readable(square, dawn))
@@ -158,6 +159,7 @@ fn fox_prints(mystery: Mystery) -> List<Print> {
       at: step.to,
       from: back else panic("it came from the wood"),
       stride_cm: step.stride_cm(),
+      clarity: snow.clarity(step, dawn),
     }
   })
 }
@@ -170,11 +172,12 @@ fn guess_startle(prints: [Print]) -> List<Square> {
   })
 }
 
-// Returns the thickets that the fox came to more often than it left.
+// Returns the thickets that the fox may have entered last: its freshest prints come to them more
+// often than they leave.
 fn guess_bed(prints: [Print], thickets: [Square]) -> List<Square> {
+  fresh = prints.filter(print => print.clarity is :crisp)
   thickets.filter(corner => {
-    prints.count(print => is_by(corner, print.at))
-      > prints.count(print => is_by(corner, print.from))
+    fresh.count(print => is_by(corner, print.at)) > fresh.count(print => is_by(corner, print.from))
   })
 }
 

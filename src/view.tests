@@ -881,9 +881,8 @@ test "the guide allows for a fox that came back to its thicket, and all its advi
     "A run leaves a print on every third square. Ice and brambles take none.",
     "A hunting fox creeps, then runs. A startled fox runs straight from a walk.",
     "The later print lies on top. A fox may leave a thicket on its own prints.",
-    "The fox may come back to a thicket that it has left.",
-    "It sleeps in the thicket that it entered last. Mark any square beside it.",
-    "Prints age from crisp to softened to blurred.",
+    "It may come back to a thicket, and sleeps in the one that it entered last.",
+    "Mark any square beside it. Prints age from crisp to softened to blurred.",
     "Crawling is slow, and the oldest prints fill first.",
   ]
 
