@@ -53,6 +53,16 @@ test "a fright whose walking print is trampled isn't asked about" {
   expect plain.fright_shows_walking(Mystery.generate(each(666, 577)).night)
 }
 
+test "a chase that springs from walking prints, far from the fright, isn't left to pass for it" {
+  truth = Mystery.generate(5177).night
+  decoy = Square { x: 7, y: 25 }
+  expect not truth.snow.steps.any(step => {
+    step.motive is :chasing and step.from == decoy and plain.can_read_at_seven(truth, step)
+  })
+
+  expect plain.is_fair(truth)
+}
+
 // Returns the first of this wood's nights that passes the test.
 fn first_night(seed: u64, is_kept: fn(Night) -> Bool) -> Night {
   var rng = random.new(seed)
