@@ -4,7 +4,7 @@ import ./events { Event }
 import ./grid { Square }
 import ./night { Night, dawn }
 import ./snow { Snow }
-import ./steps { Step, Time, minute }
+import ./steps { Gait, Step, Time, minute }
 import ./wood
 
 pub table Question | text: Str {
@@ -45,11 +45,14 @@ pub spec fn Mystery.is_fair_at(self, start: Start) -> Bool {
 }
 
 // The event's prints can still be read ten minutes after the start. The fright has to have left
-// two: the walk onto its square, and a bound from it.
+// two: the walk onto its square, and a bound from it. At the start, no chase may look like it.
 spec fn is_fair(night: Night, question: Question, event: Event, start: Start) -> Bool {
   night.events.has(event)
     and (any step in night.snow.steps { is_evidence(night, question, event, step, start + 600) })
-    and if question is :startled { shows_walk_up_to(night.snow, event, start + 600) }
+    and if question is :startled {
+      shows_walk_up_to(night.snow, event, start + 600)
+        and no_chase_passes_for(night.snow, event, start)
+    }
 }
 
 // Whether the fox's last step before the event was a walking one onto its square, and can be read.
@@ -104,6 +107,35 @@ spec fn hunt_shows_creeping(lying: Snow, end: Int, now: Time) -> Bool {
         if at < later < end and step.animal is :fox { step.motive is :stalking | :chasing }
       }
   }
+}
+
+// No chase that's more than two squares from the fright seems to have broken out of a walk.
+spec fn no_chase_passes_for(lying: Snow, fright: Event, now: Time) -> Bool {
+  every at, bound in lying.steps {
+    if bound.motive is :chasing
+        and not is_mid_chase(lying, at)
+        and is_fox_print(lying, bound, now) {
+      grid.is_within(bound.from, fright.place, 2)
+        or shows_gait(lying, bound.from, :creep, now)
+        or not shows_gait(lying, bound.from, :walk, now)
+    }
+  }
+}
+
+// Whether the fox's last step among the first `end` is a bound of a chase.
+spec fn is_mid_chase(lying: Snow, end: Int) -> Bool {
+  any at, bound in lying.steps {
+    at < end
+      and bound.animal is :fox
+      and bound.motive is :chasing
+      and every later, step in lying.steps {
+        if at < later < end { step.animal is not :fox }
+      }
+  }
+}
+
+spec fn shows_gait(lying: Snow, square: Square, gait: Gait, now: Time) -> Bool {
+  any step in lying.readable(square, now) { step.animal is :fox and step.motive.gait == gait }
 }
 
 fn answers(event: Event, question: Question) -> Bool {

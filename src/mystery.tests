@@ -99,6 +99,32 @@ test "50 of the first thousand woods pass over a night that would mislead" {
   expect skipping.size == 50 and skipping.first_items(5) == [114, 141, 144, 167, 183]
 }
 
+test "nine of the first thousand woods pass over a night just because a chase looks like the fright" {
+  set_time_limit(120s)
+  changed = List.filled_by(1000, seed => u64(seed)).filter(seed => {
+    Mystery.generate(seed).night.snow.steps
+      != first_night(seed, night => plain.has_every_clue(night)).snow.steps
+  })
+
+  expect changed == [121, 182, 323, 425, 638, 723, 725, 734, 837]
+}
+
+test "a chase may look like the fright if it springs within two squares of it" {
+  mystery = Mystery.generate(each(42, 330))
+  expect plain.false_frights(mystery.night) is [square]
+    and mystery.judge(:startled, square) is :found
+}
+
+test "whenever she sets out, a mark on a chase that looks like the fright finds the fright" (
+  seed: u64,
+) {
+  mystery = Mystery.generate(seed)
+  for late in 0..=90 {
+    decoys = plain.false_frights(mystery.night, mystery.latest_fair_start(late))
+    expect decoys.all(square => mystery.judge(:startled, square) is :found)
+  }
+}
+
 test "whatever she asks for, she sets out at the latest minute that's fair by the plain model" (
   seed: u64,
 ) {

@@ -102,9 +102,33 @@ pub fn answers_left_prints(truth: Night, now: Time = seven) -> Bool {
   bounds.any(step => can_read(truth, step, now)) and by_bed.any(step => can_read(truth, step, now))
 }
 
+// Returns the squares from which a chase looks like a fright now: she can read its first bound, and
+// the fox's prints where it sprang have a walk and no creep. She tells those by their strides.
+pub fn false_frights(truth: Night, now: Time = seven) -> List<Square> {
+  hunts(truth).filter_map(hunt => {
+    bound = try hunt.bounds.first()
+    pile = readable(truth, bound.from, now).filter(step => step.animal is :fox)
+    has_walk = pile.any(step => 30 < step.stride_cm() < 100)
+    has_creep = pile.any(step => step.stride_cm() <= 30)
+    if can_read(truth, bound, now) and has_walk and not has_creep { bound.from } else { none }
+  })
+}
+
+// Whether a mark on one of those squares wouldn't find the fright.
+pub fn chase_passes_for_fright(truth: Night, now: Time = seven) -> Bool {
+  truth.events.any(event => {
+    event.happening is :startled_by_deer | :startled_by_snow
+      and false_frights(truth, now).any(square => square.distance(event.place) > 2)
+  })
+}
+
 // The answers' prints have to last for ten minutes, and chases are judged as she sets out.
-pub fn is_fair(truth: Night, start: Time = seven) -> Bool {
+pub fn has_every_clue(truth: Night, start: Time = seven) -> Bool {
   answers_left_prints(truth, start + 600)
     and fright_shows_walking(truth, start + 600)
     and chases_show_creeping(truth, start)
+}
+
+pub fn is_fair(truth: Night, start: Time = seven) -> Bool {
+  has_every_clue(truth, start) and not chase_passes_for_fright(truth, start)
 }
