@@ -16,10 +16,11 @@
 13. Without `--late`, every wood plays just as it does with `--late 0`, from 7:00.
 14. On a late walk I find just the snow that an early walker would find in that wood at the same time on the clock.
 15. However late I set out, if I walk straight to the fright's walking print, its bound or the step beside the bed, and kneel, I can read it.
+16. When I set out, no chase passes for the fright. One does if I can read its first bound, and it sprang from a square that's more than 2 from the fright, where I can read a walking fox print and no creeping one.
 
 ## Other rules
 - The night runs from 3:00 to 7:00, and after that only snow falls. The fox is startled once, by the deer or by snow falling from a pine, and never catches a hare.
-- A start is fair if rules 3 and 7 hold then, and the fright's walking print, a bound from that spot and a step beside the bed can all still be read ten minutes later. Chases are judged only at the start itself.
+- A start is fair if rules 3, 7 and 16 hold then, and the fright's walking print, a bound from that spot and a step beside the bed can all still be read ten minutes later. Chases are judged only at the start itself.
 - A night that's unfair at 7:00 is thrown away before she sees it, and another is lived, so she's always asked both questions. `--late` has no say in which night is kept.
 - The walk begins `--late` minutes after 7:00. If that start is unfair, it begins at the latest whole minute before it that's fair, and the message under the map says so. That goes for a wood at random too.
 - The replay's summary counts her minutes from when she really set out, and gives that time if it was after 7:00.

@@ -24,12 +24,17 @@ It needs a terminal with Unicode, of 80 by 24 or more. It can be played without 
 
 The notebook lets you study what you noted on your knees, and no time passes while it's open. It has a page each for the fox, the hares and the deer. A page shows that species' latest print in each note, even under another animal's: `c` for a creep, `w` for a walk or `r` for a run, and then its heading. A capital says that the note has several of that species. The panel gives the whole note under the cursor, and in the replay it adds when each step was taken and why.
 
-The fox also runs when it hunts, visits thickets that it doesn't sleep in, and may come back to one that it has left. The field guide, which opens the game, says how to tell. When your walk begins, there are prints to read at the fright and beside the bed, and some creeping before any chase that can be read. Other prints may be lost already, such as the end of a stalk or the way out of a thicket. Snow goes on falling, and may fill a stalk before its chase, even before you can get there.
+The fox also runs when it hunts, visits thickets that it doesn't sleep in, and may come back to one that it has left. The field guide, which opens the game, says how to tell. When your walk begins, there are prints to read at the fright and beside the bed, any chase that can be read has some creeping before it, and no chase passes for the fright.
+
+These limits are part of tracking:
+- Snow goes on falling once you've set out, so a stalk may fill before its chase, even before you can get there.
+- The fox may later creep or spring over the fright's square, which can make the fright look like a chase.
+- A way out of a thicket may be lost.
 
 ## Setting out late
 For a harder walk, `--late MINUTES` asks to set out that long after 7:00. It takes a whole number from 0 to 90, before or after the wood's number or without one, and the next wood is asked for with the same. The wood and its night don't change, so you can compare your walk with a friend's early one. More snow has fallen, and that's all. The replay still runs from 3:00 to 7:00, and its summary counts your minutes from when you set out.
 
-You may have to set out sooner than you asked. If the fright's prints wouldn't last another ten minutes, or a chase would have lost all its creeping, you set out at the latest minute that's still fair, and the line under the map says so. That happens in about three woods in ten at `--late 60`, and seven in ten at `--late 90`. Ten minutes is enough to walk straight to any square and kneel, but not to search the wood.
+You may have to set out sooner than you asked. If the fright's prints wouldn't last another ten minutes, or a chase would have lost all its creeping or would pass for the fright, you set out at the latest minute that's still fair, and the line under the map says so. That happens in about three woods in ten at `--late 60`, and seven in ten at `--late 90`. Ten minutes is enough to walk straight to any square and kneel, but not to search the wood.
 
 ## What's proved
 **The night**
@@ -43,10 +48,11 @@ You may have to set out sooner than you asked. If the fright's prints wouldn't l
 - A print that can't be read any more never becomes readable again, and no print fills before an older one. The walk's clock never goes back.
 
 **The questions**
-- The night is *fair* at 7:00, and when you set out. That means three things:
+- The night is *fair* at 7:00, and when you set out. That means four things:
   - The fright is an event of that night, and two of its prints can be read for the next ten minutes, if only under others: the fox's last step before it, which is a walking one onto the spot, and a bound of the fleeing fox from there.
   - Going to sleep is an event of that night too, and a step beside the bed can be read for as long.
   - If any bound of a chase can be read at that moment, so can a creeping print that the fox made before it, with nothing but creeping and chasing in between. It may be just one print, several squares from where the fox sprang.
+  - No chase passes for the fright at that moment. If a chase's first bound can be read, and the square that it sprang from has a walking fox print to read and no creeping one, that square is within two of the fright.
 - A night that's fair at 7:00 is never judged unfair, and a wood's night is the same however late you are.
 - In each wood that you play, you set out at the time that you asked for if the night is fair then. Otherwise you set out at the latest whole minute before it that's fair, which is never before 7:00.
 - As you set out, each answer has a fox's print on it or beside it that's less than three and a half hours old.

@@ -170,7 +170,9 @@ fn can_ask(night: Night, question: Question, event: Event, start: Start) -> Bool
     and night.snow.steps.any(step => {
       is_left_by(step, question, event) and can_read(night.snow, step, needed_until)
     })
-    and (question is not :startled or can_read_walk_up_to(night.snow, event, needed_until))
+    and (question is not :startled
+      or (can_read_walk_up_to(night.snow, event, needed_until)
+        and not has_false_fright(night.snow, event, start)))
 }
 
 fn can_read_walk_up_to(lying: Snow, event: Event, now: Time) -> Bool {
@@ -200,6 +202,32 @@ fn has_misleading_chase(lying: Snow, now: Time) -> Bool {
   }
 
   false
+}
+
+// Follows the fox's trail, looking for a chase that seems to break out of a walk, too far from the
+// fright for a mark there to find it.
+fn has_false_fright(lying: Snow, fright: Event, now: Time) -> Bool {
+  claim result == not no_chase_passes_for(lying, fright, now)
+
+  var was_chasing = false
+  for at, step in lying.steps {
+    invariant was_chasing == is_mid_chase(lying, at)
+
+    if step.animal is not :fox { continue }
+    is_first_bound = step.motive is :chasing and not was_chasing
+    is_far = step.from.distance(fright.place) > found_within
+    if is_first_bound and is_far and looks_startled(lying, step, now) { return true }
+    was_chasing = step.motive is :chasing
+  }
+
+  false
+}
+
+fn looks_startled(lying: Snow, bound: Step, now: Time) -> Bool {
+  pile = lying.readable(bound.from, now)
+  can_read(lying, bound, now)
+    and pile.any(step => step.animal is :fox and step.motive.gait is :walk)
+    and not pile.any(step => step.animal is :fox and step.motive.gait is :creep)
 }
 
 // Returns none if either question would be unfair, or a chase could pass for the fright, at 7:00.

@@ -89,14 +89,14 @@ test "a wood whose night would mislead gets a fair one, and other woods keep the
   for seed in [15, 42] { expect not skips_misleading_night(u64(seed)) }
 }
 
-test "50 of the first thousand woods pass over a night that would mislead" {
+test "59 of the first thousand woods pass over a night that would mislead" {
   set_time_limit(120s)
   var skipping = List<Int>()
   for seed in 0..1000 {
     if skips_misleading_night(u64(seed)) { skipping.push(seed) }
   }
 
-  expect skipping.size == 50 and skipping.first_items(5) == [114, 141, 144, 167, 183]
+  expect skipping.size == 59 and skipping.first_items(7) == [114, 121, 141, 144, 167, 182, 183]
 }
 
 test "nine of the first thousand woods pass over a night just because a chase looks like the fright" {
