@@ -909,3 +909,31 @@ test "the way into the bed is fresher than that into a thicket whose way out is 
   verdicts = panel(player.press("zs\r\r"))
   expect verdicts[8] == "Found it!" and verdicts[9].starts_with("1 square off")
 }
+
+const too_late_to_kneel = "This print will fill before you can kneel."
+
+// Returns how many more seconds the top print under her can be read for.
+fn Player.seconds_left(self) -> Int {
+  top = @app.walk.prints_here().last() else panic("she stands on none")
+  top.time + 210 * minute - @app.walk.now
+}
+
+test "she isn't asked to kneel for a print that will fill first, but may" {
+  (seed, keys, square, seconds) = each(
+    (u64(0), "kkkkkkkkykkkkkuuukkkuuuu", Square { x: 18, y: 5 }, 16),
+    (u64(36), "kkkuuuuuuuuuuuu", Square { x: 24, y: 14 }, 30),
+  )
+
+  var player = Player(seed)
+  screen = player.press(keys)
+  expect player.app.walk.at == square and player.seconds_left() == seconds
+  expect underfoot_text(screen) == too_late_to_kneel and not screen.contains("Kneel to read it")
+  expect read_kneeling(player.press(" ")).join(" ") == only_a_dent
+}
+
+test "she's asked to kneel for a print that will only just last" {
+  var player = Player(24)
+  expect underfoot_text(player.press("luuu")) == invitation
+  expect player.app.walk.at == Square { x: 16, y: 26 } and player.seconds_left() == 36
+  expect read_kneeling(player.press(" ")) == ["hare ↖ blurred", "53 cm"]
+}
