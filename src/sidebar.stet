@@ -88,6 +88,22 @@ fn underfoot(morning: Walk) -> Str {
   }
 }
 
+// She's asked to kneel just when doing so would let her read a print on her square, and warned just
+// when there's one now that it wouldn't.
+pub proof fn never_kneels_for_nothing(morning: Walk) {
+  require not morning.is_kneeling
+  claim (underfoot(morning) == "Something has stepped here. Kneel to read it.")
+    == reads_by_kneeling(morning)
+  claim (underfoot(morning) == "This print will fill before you can kneel.")
+    == (not reads_by_kneeling(morning) and not morning.prints_here().is_empty())
+}
+
+// Only those claims use this. It really kneels, so they can't be wrong about how long that takes.
+fn reads_by_kneeling(take morning: Walk) -> Bool {
+  morning.kneel_or_stand()
+  not morning.prints_here().is_empty()
+}
+
 fn snowfall(now: Time) -> Text {
   oldest = now - snow.readable_time
   if oldest >= night.dawn { return "No print can be read now. Go by your notes." }

@@ -937,3 +937,21 @@ test "she's asked to kneel for a print that will only just last" {
   expect player.app.walk.at == Square { x: 16, y: 26 } and player.seconds_left() == 36
   expect read_kneeling(player.press(" ")) == ["hare ↖ blurred", "53 cm"]
 }
+
+test "in any print's last minutes, the panel says truly whether kneeling will read it" (
+  seed: u64,
+  choice: u16,
+) {
+  var player = Player(seed)
+  truth = copy player.app.walk.mystery.night
+  prints = grid.all_squares()
+    .filter(square => not plain.readable(truth, square, 7 * hour + 10 * minute).is_empty())
+  player.go_to(prints[choice % prints.size])
+  player.dawdle(player.app.walk.now + player.seconds_left() - 2 * minute)
+  while not player.app.walk.prints_here().is_empty() {
+    advice = underfoot_text(player.press(""))
+    has_read = player.press(" ").contains(" cm ")
+    expect advice == if has_read { invitation } else { too_late_to_kneel }
+    _ = player.press(" ")
+  }
+}
