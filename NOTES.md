@@ -9,7 +9,7 @@
 6. The replay is the night that left the prints, and my marks are judged against that night.
 7. When my walk begins, I can read both the walking print at the fright and a bound from that spot, and any chase that I can read has some creeping that I can read.
 8. A night is thrown away only if it's unfair by these rules.
-9. The panel never asks me to kneel for a print that's already past reading.
+9. If the panel asks me to kneel and I do, I read a print on my square.
 10. The notebook shows exactly what I noted, however much snow has fallen since.
 11. Until I hand in, the notebook gives away nothing that I didn't read: no print that I haven't noted, no step's time or purpose, and not which hare it was.
 12. Using the notebook changes nothing but my marks, and after I hand in, not even those.
@@ -32,6 +32,7 @@
 - Ice and brambles take no prints, and the tracker leaves none. She can't enter a thicket or a tree's square.
 - Time passes only when she acts: 6 seconds to walk a square, and 30 to kneel or to crawl one. The walk has no time limit.
 - She sees six squares around her, as the crow flies. Kneeling notes the prints on her square and the eight around it, and her notes stay on the map after the prints have filled.
+- While she stands, the panel asks her to kneel just when her square will still have a print to read once she has knelt. If it has one now but won't then, it says "This print will fill before you can kneel." She may still kneel.
 - The notebook opens on the fox's page, with its cursor on her square. The cursor goes anywhere in the wood, and shows what `@` or a mark covers.
 - A page shows the latest print of its species in each note, even under another animal's. Noted snow with none is blank. The rest is as on the walk's map, but no flakes drift over it.
 - The notebook's panel gives the cursor's whole note on every page, as clear as it was when she noted it. A tree, a thicket or ice that she knelt by has an empty note.

@@ -62,7 +62,7 @@ You may have to set out sooner than you asked. If the fright's prints wouldn't l
 - You can move exactly when the next square is snow or ice. Walking a square takes 6 seconds, and kneeling or crawling takes 30.
 - Kneeling notes your square and the eight around it, and no others. A note holds the time when you first knelt by its square and exactly the prints that could be read then, and never changes.
 - Where neither you nor a mark is in the way, the map shows the latest print that you noted on a square, or else the snow as it is now. A square that you haven't seen shows only fog, and a drifting flake hides nothing.
-- While you stand, the panel asks you to kneel and read exactly when your square has a print that can be read at that moment. It says "Only a dent" exactly when the top print is past reading but not yet gone. A print can still fill in the 30 seconds that kneeling takes.
+- While you stand, the panel asks you to kneel and read exactly when kneeling would let you read a print on your square. It says "This print will fill before you can kneel." exactly when there's one now but wouldn't be then, and "Only a dent" exactly when the top print is past reading but not yet gone.
 - In the close-up that you see when you kneel, an earlier print never shows through a later one.
 
 **The notebook**

@@ -74,15 +74,16 @@ fn standing_view(morning: Walk) {
 }
 
 fn underfoot(morning: Walk) -> Str {
-  // She's asked to kneel just when there's a print to read, and told of a dent just when the top
-  // print is past reading but not yet gone.
-  claim (result == "Something has stepped here. Kneel to read it.")
-    == not morning.prints_here().is_empty()
+  // She's told of a dent just when the top print is past reading but not yet gone.
   claim (result == "Only a dent. Too much snow has fallen to read it.")
     == (morning.surface(morning.at) is :dent)
 
   match morning.surface(morning.at) {
-    :crisp | :softened | :blurred => "Something has stepped here. Kneel to read it."
+    :crisp | :softened | :blurred => if morning.has_time_to_kneel() {
+      "Something has stepped here. Kneel to read it."
+    } else {
+      "This print will fill before you can kneel."
+    }
     :dent => only_a_dent
     :filled => "No print underfoot. Find a line of dents, and kneel."
   }

@@ -125,6 +125,7 @@ test "the close-up shows a pile as it is now, and not as she noted it" {
 }
 
 const invitation = "Something has stepped here. Kneel to read it."
+const too_late_to_kneel = "This print will fill before you can kneel."
 const only_a_dent = "Only a dent. Too much snow has fallen to read it."
 
 // Returns the first paragraph of the panel, with its lines joined.
@@ -164,8 +165,9 @@ test "the panel goes by the snow as it is now, and the map by her note" {
   expect print.animal is :deer
 
   for _ in 0..60 { _ = player.press("  ") }
+  expect underfoot_text(player.press("")) == invitation
   screen = player.press("  ")
-  expect screen.contains("walking  7:31") and underfoot_text(screen) == invitation
+  expect screen.contains("walking  7:31") and underfoot_text(screen) == too_late_to_kneel
   later = player.press("  ")
   expect later.contains("walking  7:31") and underfoot_text(later) == only_a_dent
 
@@ -190,6 +192,8 @@ test "as any print fills, the panel says what's underfoot and the legend has its
     screen = player.press("")
     sign = plain.ground_text(truth, square, player.app.walk.now)
     expect underfoot_text(screen) == match sign {
+      "• " if plain.readable(truth, square, player.app.walk.now + 30).is_empty() =>
+        too_late_to_kneel
       "• " => invitation
       "· " => only_a_dent
       else => "No print underfoot. Find a line of dents, and kneel."
@@ -909,8 +913,6 @@ test "the way into the bed is fresher than that into a thicket whose way out is 
   verdicts = panel(player.press("zs\r\r"))
   expect verdicts[8] == "Found it!" and verdicts[9].starts_with("1 square off")
 }
-
-const too_late_to_kneel = "This print will fill before you can kneel."
 
 // Returns how many more seconds the top print under her can be read for.
 fn Player.seconds_left(self) -> Int {

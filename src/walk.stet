@@ -225,6 +225,11 @@ pub fn Walk.prints_here(self) -> List<Step> {
 
 pub fn Walk.surface(self, square: Square) -> Clarity { @mystery.night.snow.surface(square, @now) }
 
+// Whether her square will still have a print to read once she has knelt.
+pub fn Walk.has_time_to_kneel(self) -> Bool {
+  not @mystery.night.snow.readable(@at, @now + kneel_time).is_empty()
+}
+
 fn Walk.look(edit self) {
   claim identical(self, Walk { ..old self, seen: @seen, notes: @notes })
   claim has_noted_around(self)
