@@ -101,3 +101,19 @@ test "a lateness that isn't a whole number from 0 to 90 is refused before the sc
   expect main() == 2 and Stdout.out.is_empty()
   expect Log.lines is [line] and line.contains("--late")
 }
+
+test "giving --late more than once is refused, whatever the values" {
+  run_as_written()
+  line = each(
+    "42 --late soon --late 5",
+    "--late 91 42 --late 5",
+    "42 --late 5 --late 5",
+    "42 --late 5 --late soon",
+    "--late=0 --late=0",
+  )
+
+  Env.arguments = line.words().map(word => Text(word))
+  Stdin.after(1s, "q")
+  expect main() == 2 and Stdout.out.is_empty()
+  expect Log.lines is [message] and message.contains("--late")
+}
