@@ -32,7 +32,7 @@ These limits are part of tracking:
 - A way out of a thicket may be lost.
 
 ## Setting out late
-For a harder walk, `--late MINUTES` asks to set out that long after 7:00. It takes a whole number from 0 to 90, before or after the wood's number or without one, and the next wood is asked for with the same. The wood and its night don't change, so you can compare your walk with a friend's early one. More snow has fallen, and that's all. The replay still runs from 3:00 to 7:00, and its summary counts your minutes from when you set out.
+For a harder walk, `--late MINUTES` asks to set out that long after 7:00. It takes a whole number from 0 to 90, before or after the wood's number or without one, and the next wood is asked for with the same. Giving it more than once is refused, as a bad value is. The wood and its night don't change, so you can compare your walk with a friend's early one. More snow has fallen, and that's all. The replay still runs from 3:00 to 7:00, and its summary counts your minutes from when you set out.
 
 You may have to set out sooner than you asked. If the fright's prints wouldn't last another ten minutes, or a chase would have lost all its creeping or would pass for the fright, you set out at the latest minute that's still fair, and the line under the map says so. That happens in about three woods in ten at `--late 60`, and seven in ten at `--late 90`. Ten minutes is enough to walk straight to any square and kneel, but not to search the wood.
 

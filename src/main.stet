@@ -40,7 +40,7 @@ fn run_on_screen(edit app: App) -> ui.Ending {
 }
 
 fn main() -> u8 {
-  options = cli.read<Options>("snow") catch e { return cli.report(e) }
+  options = cli.read<Options>("snow", reject_repeats: true) catch e { return cli.report(e) }
   var app = App(options.wood else u64(Random.below(random_woods)), options.late)
   ending = run_on_screen(edit app) catch e {
     return io.report(1, "snow: can't use the terminal: {e}")
