@@ -303,8 +303,6 @@ pub proof fn evidence_is_in_reach(mystery: Mystery, question: Question, start: S
   claim shows_walk_up_to(truth.snow, mystery.event(:startled), now)
     and truth.snow.wood.is_in_reach(mystery.event(:startled).place, 77)
 
-  prove is_fair(truth, question, mystery.event(question), start) by { cases question }
-  prove shows_walk_up_to(truth.snow, mystery.event(:startled), start + 600)
   prove every step in truth.snow.steps {
     if is_fox_print(truth.snow, step, start + 600) {
       is_fox_print(truth.snow, step, now) and truth.snow.wood.ground(step.to) is :snow

@@ -93,12 +93,6 @@ pub proof fn no_answer_is_snowed_under(walk: Walk, question: Question) {
       and walk.set_out - step.time < 3 * 3600 + 1800
   }
 
-  prove every step in truth.steps {
-    if truth.readable(step.to, walk.set_out + 600).has(step) {
-      truth.wood.ground(step.to) is :snow and walk.set_out - step.time < 3 * 3600 + 1800
-    }
-  }
-
   prove any step in truth.steps {
     step.animal is :fox
       and grid.is_within(step.to, walk.mystery.event(question).place, 1)
