@@ -1,4 +1,5 @@
 # Reviews
+The owner has decided every gap in the two reviews below. Each is now either fixed, or given as a limit in README.md.
 
 ## 2027-01-06, of 2187255
 **No bug found.** Squares are (across, down), and keys are pressed after closing the guide.
