@@ -957,3 +957,84 @@ test "in any print's last minutes, the panel says truly whether kneeling will re
     _ = player.press(" ")
   }
 }
+
+test "brambles and trees stop her at no cost in time, and the message names them" {
+  var player = Player(2)
+  expect player.press("kkl").lines()[22].trim()
+    == "The brambles are too thick to enter, or to see into."
+  expect player.press("yh").lines()[22].trim() == "A pine is in the way."
+  expect player.press("ukk").lines()[22].trim() == "A birch is in the way."
+  before = player.app.walk.now
+  expect player.press("k".repeat(10)).contains("walking  7:00")
+  expect player.app.walk.at == Square { x: 12, y: 24 } and player.app.walk.now == before
+  expect player.press("l").lines()[22].is_blank() and player.app.walk.at == Square { x: 13, y: 24 }
+}
+
+test "the wood after the last is wood 0, and the guide stays closed" {
+  var player = Player(18_446_744_073_709_551_615)
+  screen = player.press("sz\rn")
+  expect screen.lines()[0].contains("wood 0 ") and screen.lines()[0].contains("walking  7:00")
+  expect not screen.contains("Last night a fox")
+}
+
+test "escape closes the guide, as enter does" {
+  var player = Player { app: App(2), session: ui.Session.new((80, 24)) }, other = Player(2)
+  expect player.press("").contains("Last night a fox")
+  expect player.press("\x1b") == other.press("")
+}
+
+test "the replay waits behind the guide, and then plays on" {
+  var player = Player(2)
+  _ = player.press("sz\r")
+  before = player.wait(3)
+  expect before.contains("the night  3:03")
+  expect player.press("?").contains("Last night a fox")
+  _ = player.wait(19)  // This is just over three seconds.
+  expect player.press("?") == before
+  expect player.wait(1).contains("the night  3:04")
+}
+
+test "the line under the map tells of the fox's coming until its first event" {
+  var player = Player(2)
+  for (keys, time, caption) in [
+    ("sz\r ", "3:00", "The fox comes into the wood."),
+    ("\x1b[C\x1b[C", "3:06", "The fox comes into the wood."),
+    ("\x1b[C", "3:09", "3:08  The fox sees a hare, and creeps closer."),
+  ] {
+    screen = player.press(keys)
+    expect screen.contains("paused  {time}") and screen.lines()[22].trim() == caption
+  }
+}
+
+test "at the end of the night, space plays it again and hides the verdicts" {
+  var player = Player(2)
+  ending = player.press("sz\r \x1b[C\x1b[C\x1b[C\r")
+  expect ending.lines()[0].ends_with("7:00") and ending.count("Missed.") == 2
+  expect ending.lines()[22].trim() == "6:07  The fox curls up in the brambles and sleeps."
+  expect ending.lines()[23].starts_with("space play")
+
+  again = player.press(" ")
+  expect again.contains("the night  3:00") and again.count("Watch…") == 2
+  expect summary_text(again) == "" and again.lines()[23].starts_with("space pause")
+  expect player.wait(1).contains("the night  3:01")
+}
+
+test "a mark on the very square is 0 squares off, and the summary can count 1 minute" {
+  var player = Player(2)
+  screen = player.press("luukkuuuuukuusz\r\r")
+  expect panel(screen)[3..5] == ["Found it!", "0 squares off, at 4:53"]
+  expect panel(screen)[8..10] == ["Missed.", "17 squares off, at 6:07"]
+  expect summary_text(screen) == "You found 1 of 2 in 1 minute. You read half the story."
+}
+
+test "at 10:30 the panel says that no print can be read, and she can still hand in" {
+  var player = Player(18, late: 90)
+  before = player.press(" ".repeat(478))
+  expect before.contains("walking  10:29")
+  expect panel(before).join(" ").contains("It's snowing. Prints from before 6:59 are past reading.")
+  after = player.press("  ")
+  expect after.contains("walking  10:30")
+  expect panel(after).join(" ").contains("No print can be read now. Go by your notes.")
+  expect summary_text(player.press("sz\r\r"))
+    == "You found 0 of 2 in 120 minutes. The snow kept its secrets. You set out at 8:30."
+}

@@ -62,8 +62,20 @@ fn play_late(terminal: net.Conn, edit screen: tui.Pane) {
   wait_for(terminal, edit screen, "walking  8:30")
 }
 
+// The help needs no terminal. It's checked here because printing it ends the program at once.
+fn check_help(command: exec.Command) {
+  ran = exec.run(command, timeout: 10s)
+  help = ran.output_if_ok()?.utf8() else panic("--help failed")
+  if not ran.error.is_empty() { panic("--help wrote to standard error") }
+  if not help.starts_with("usage: snow [options] [WOOD]") { panic("--help printed {help}") }
+  for words in ["--late MINUTES", "(0 to 90)", "(0 by default)"] {
+    if not help.contains(words) { panic("--help doesn't say {words}") }
+  }
+}
+
 fn main() {
   program = settings.path("PROGRAM") else panic("PROGRAM isn't set")
   run_game("{program} 1", (terminal, edit screen) => play_early(terminal, edit screen))
   run_game("{program} 17 --late 90", (terminal, edit screen) => play_late(terminal, edit screen))
+  check_help("{program} --help")
 }
