@@ -1,8 +1,9 @@
 // One sitting at the game, and what the player can do in it. This knows nothing about the screen.
 import ./grid { Heading }
-import ./mystery { Lateness, Mystery, Question }
+import ./mystery { Lateness, Mystery }
 import ./night { dawn }
 import ./notebook { Notebook }
+import ./questions { Question }
 import ./replay { Replay }
 import ./steps { clock, minute }
 import ./walk { Walk }

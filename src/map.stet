@@ -2,9 +2,9 @@
 import random
 import extra/tui { Color, Frame, Style }
 import ./grid { Square }
-import ./mystery { Question }
 import ./notebook { Notebook }
 import ./palette
+import ./questions { Question }
 import ./replay { Replay }
 import ./snow { Clarity, Snow }
 import ./steps { Animal, Gait, Species, Step, Time }

@@ -1,22 +1,12 @@
-// A night that's fair to ask about, its two questions, and how a mark is judged.
+// A night that's fair to ask about, and the two events that she's asked about.
 import random
 import ./events { Event }
 import ./grid { Square }
 import ./night { Night, dawn }
+import ./questions { Question, found_within }
 import ./snow { Snow }
 import ./steps { Gait, Step, Time, minute }
 import ./wood
-
-pub table Question | text: Str {
-  startled         | "where the fox was startled"
-  sleeping         | "where it sleeps"
-}
-
-// Every square beside the fox's thicket is this close to the fox.
-pub const found_within = 2
-pub const close_within = 5
-
-pub type Verdict = found | close | missed
 
 // How many minutes after 7:00 she asks to set out.
 pub type Lateness = Int where 0 <= it <= 90
@@ -315,22 +305,5 @@ pub proof fn evidence_is_in_reach(mystery: Mystery, question: Question, start: S
     if truth.snow.wood.ground(square) is :snow { truth.snow.wood.is_in_reach(square, 77) }
   } by {
     wood.every_open_square_is_in_reach(truth.snow.wood, square, 77)
-  }
-}
-
-pub fn Mystery.judge(self, question: Question, mark: Square) -> Verdict {
-  spec truth = @event(question).place
-  spec across = (mark.x - truth.x).abs()
-  spec down = (mark.y - truth.y).abs()
-  claim (result is :found) == (across <= 2 and down <= 2)
-  claim (result is :missed) == (across > 5 or down > 5)
-
-  distance = mark.distance(@event(question).place)
-  if distance <= found_within {
-    :found
-  } else if distance <= close_within {
-    :close
-  } else {
-    :missed
   }
 }

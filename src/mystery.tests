@@ -7,6 +7,10 @@ fn lived(seed: u64) -> Night {
   Night.live(edit rng)
 }
 
+fn Mystery.is_found_by(self, question: Question, mark: Square) -> Bool {
+  questions.judge(mark, @event(question).place) is :found
+}
+
 test "both events left a fox's print close by, where she can kneel and read it" (seed: u64) {
   mystery = Mystery.generate(seed)
   snow = mystery.night.snow
@@ -111,8 +115,7 @@ test "nine of the first thousand woods pass over a night just because a chase lo
 
 test "a chase may look like the fright if it springs within two squares of it" {
   mystery = Mystery.generate(each(42, 330))
-  expect plain.false_frights(mystery.night) is [square]
-    and mystery.judge(:startled, square) is :found
+  expect plain.false_frights(mystery.night) is [square] and mystery.is_found_by(:startled, square)
 }
 
 test "whenever she sets out, a mark on a chase that looks like the fright finds the fright" (
@@ -121,7 +124,7 @@ test "whenever she sets out, a mark on a chase that looks like the fright finds 
   mystery = Mystery.generate(seed)
   for late in 0..=90 {
     decoys = plain.false_frights(mystery.night, mystery.latest_fair_start(late))
-    expect decoys.all(square => mystery.judge(:startled, square) is :found)
+    expect decoys.all(square => mystery.is_found_by(:startled, square))
   }
 }
 
@@ -177,7 +180,7 @@ test "a mark beside the fox's thicket finds it, and a mark beside another doesn'
   bed = mystery.event(:sleeping).place
   for square in grid.all_squares().filter(square => wood.ground(square) is :brambles) {
     for beside in square.around(1) {
-      expect (mystery.judge(:sleeping, beside) is :found) == (square.distance(bed) <= 1)
+      expect mystery.is_found_by(:sleeping, beside) == (square.distance(bed) <= 1)
     }
   }
 }
@@ -227,12 +230,12 @@ test "two rules of thumb about the prints solve most nights" {
   for seed in 0..200 {
     mystery = Mystery.generate(u64(seed))
     prints = fox_prints(mystery)
-    if guess_startle(prints) is [mark] and mystery.judge(:startled, mark) is :found {
+    if guess_startle(prints) is [mark] and mystery.is_found_by(:startled, mark) {
       startles_found += 1
     }
 
     beds = guess_bed(prints, mystery.night.snow.wood.thickets)
-    if beds is [mark] and mystery.judge(:sleeping, mark) is :found { beds_found += 1 }
+    if beds is [mark] and mystery.is_found_by(:sleeping, mark) { beds_found += 1 }
   }
 
   expect startles_found >= 150 and beds_found >= 150

@@ -1,5 +1,6 @@
 import ./grid
-import ./mystery { Mystery, Question }
+import ./mystery { Mystery }
+import ./questions { Question }
 
 test "it plays through every event in order, and ends on the snow that she walked" (seed: u64) {
   truth = copy Mystery.generate(seed).night

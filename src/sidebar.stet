@@ -4,9 +4,9 @@ import extra/tui { Run, Style }
 import ./close_up
 import ./grid { Square }
 import ./map
-import ./mystery { Question }
 import ./night
 import ./palette
+import ./questions { Question }
 import ./snow
 import ./steps { Step, Time, clock }
 import ./walk { Walk }

@@ -2,8 +2,8 @@
 import extra/term_ui as ui
 import extra/tui { Style }
 import ./map
-import ./mystery { Question, Verdict }
 import ./night
+import ./questions { Question, Verdict }
 import ./replay { Replay }
 import ./steps { clock, minute }
 import ./walk { Walk }

@@ -5,9 +5,9 @@ import ./app { App }
 import ./grid { Heading }
 import ./guide
 import ./map
-import ./mystery { Question }
 import ./night
 import ./notebook { Notebook }
+import ./questions { Question }
 import ./replay { Replay }
 import ./sidebar
 import ./steps { Species, Time, clock, minute }

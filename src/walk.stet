@@ -1,7 +1,8 @@
 // The tracker's morning: where she is, what she has seen and noted, and where she has put her
 // marks.
 import ./grid { Heading, Square }
-import ./mystery { Lateness, Mystery, Question, Start, Verdict }
+import ./mystery { Lateness, Mystery, Start }
+import ./questions { Question, Verdict }
 import ./snow { Clarity, Snow }
 import ./steps { Step, Time }
 import ./wood
@@ -164,7 +165,7 @@ pub fn Walk.mark_for(self, question: Question) -> Square {
 }
 
 pub fn Walk.verdict(self, question: Question) -> Verdict {
-  @mystery.judge(question, @mark_for(question))
+  questions.judge(@mark_for(question), @mystery.event(question).place)
 }
 
 // How far her mark is from the truth.
