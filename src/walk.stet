@@ -1,7 +1,8 @@
 // The tracker's morning: where she is, what she has seen and noted, and where she has put her
 // marks.
+import ./fairness { Start, ten_minutes }
 import ./grid { Heading, Square }
-import ./mystery { Lateness, Mystery, Start }
+import ./mystery { Lateness, Mystery }
 import ./questions { Question, Verdict }
 import ./snow { Clarity, Snow }
 import ./steps { Step, Time }
@@ -97,7 +98,7 @@ pub proof fn no_answer_is_snowed_under(walk: Walk, question: Question) {
   prove any step in truth.steps {
     step.animal is :fox
       and grid.is_within(step.to, walk.mystery.event(question).place, 1)
-      and truth.readable(step.to, walk.set_out + 600).has(step)
+      and truth.readable(step.to, walk.set_out + ten_minutes).has(step)
   } by {
     cases question
   }
