@@ -86,6 +86,10 @@ pub fn Walk.new(take mystery: Mystery, late: Lateness = 0) -> Walk {
 
 // Lying in never sends her after an answer that the snow has already wiped out: as she sets out,
 // there's a fox's print on it or beside it that's less than three and a half hours old.
+//
+// `evidence_is_in_reach` implies this today, but it's worded in the spec functions of fairness, and
+// would weaken along with them. This goes by the night's steps alone, so it fails if the rule and
+// its code are both loosened, say to take a print far from the bed as a clue.
 pub proof fn no_answer_is_snowed_under(walk: Walk, question: Question) {
   spec truth = walk.mystery.night.snow
   claim any step in truth.steps {
