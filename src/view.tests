@@ -1,41 +1,10 @@
-// A Session runs the view with no terminal.
-import extra/tui { Run }
 import ./close_up
 import ./grid { Square }
 import ./mystery { Lateness, Mystery }
 import ./plain
-import ./routes { route }
+import ./player { Player, to_the_crossing }
 import ./steps { hour }
 import ./wood
-
-type Player { app: App, session: ui.Session }
-
-// Starts a game, and closes the guide.
-fn Player.new(seed: u64, size: (Int, Int) = (80, 24), late: Lateness = 0) -> Player {
-  var player = Player { app: App(seed, late), session: ui.Session.new(size) }
-  expect player.press("").contains("Last night a fox")
-  _ = player.press("\r")
-  player
-}
-
-// Types these keys, and returns the text on the screen.
-fn Player.press(edit self, keys: Str) -> Text {
-  @session.send_keys(keys)
-  @frame().text()
-}
-
-fn Player.frame(edit self) -> Frame {
-  @session.render((edit provider) => with ui.View = edit provider { show(edit @app) })
-}
-
-fn Player.go_to(edit self, target: Square) {
-  for heading in route(@app.walk.mystery.night.snow.wood, @app.walk.at, target) {
-    _ = @press(["k", "u", "l", "n", "j", "b", "h", "y"][Int(heading)])
-    expect @app.notice == ""
-  }
-
-  expect @app.walk.at == target
-}
 
 test "the walk begins at seven, with most of the wood unseen" {
   var player = Player(1)
@@ -80,11 +49,6 @@ test "kneeling lists a pile from the top down, with each print's heading and str
   expect lines[11].contains("{later.stride_cm()} cm")
   expect lines[12].contains("under: {earlier.animal.species.name} {earlier.heading.arrow}")
   expect lines[13].contains("{earlier.stride_cm()} cm")
-}
-
-// Kneels and stands, which takes her half a minute each time.
-fn Player.dawdle(edit self, until: Time) {
-  while @app.walk.now < until or @app.walk.is_kneeling { @app.kneel_or_stand() }
 }
 
 // Returns the lines of the panel beside the map.
@@ -259,22 +223,6 @@ test "the replay on the screen is her night, at the time in its title" {
   }
 }
 
-fn Player.mark_rightly(edit self, question: Question) {
-  truth = copy @app.walk.mystery.night.snow.wood
-  place = @app.walk.mystery.event(question).place
-  @go_to(place.around(1).first_where(square => truth.ground(square).is_walkable) else panic("none"))
-  _ = @press(if question is :startled { "s" } else { "z" })
-}
-
-fn Player.wait(edit self, ticks: Int) -> Text {
-  for _ in 0..ticks {
-    @session.advance(replay_tick)
-    _ = @press("")
-  }
-
-  @press("")
-}
-
 test "the night stays hidden until both marks are placed" {
   var player = Player(1)
   expect player.press("\r").contains("First mark where the fox was startled.")
@@ -285,7 +233,7 @@ test "the night stays hidden until both marks are placed" {
 
 test "a whole game: right marks, the replay to its end, and the next wood" {
   var player = Player(2)
-  for question in Question.all { player.mark_rightly(question) }
+  for question in Question.all { player.mark_off_by(question, 1) }
   opening = player.press("\r")
   expect opening.count("Watch…") == 2 and not opening.contains("Found it!")
 
@@ -303,20 +251,6 @@ test "wrong marks are missed, and the replay's keys can't move them" {
   expect screen.contains("The fox is startled") and screen.count("!!") == 2
   expect player.press("z").contains("You found 0 of 2")
   expect player.app.walk.marks.values() == [wood.gate, wood.gate]
-}
-
-// Marks an open square that's exactly this many moves from the truth.
-fn Player.mark_off_by(edit self, question: Question, squares: Int) {
-  truth = copy @app.walk.mystery.night.snow.wood
-  place = @app.walk.mystery.event(question).place
-  @go_to(
-    grid.all_squares().first_where(square => {
-      max((square.x - place.x).abs(), (square.y - place.y).abs()) == squares
-        and truth.ground(square).is_walkable
-    }) else panic("none")
-  )
-
-  _ = @press(if question is :startled { "s" } else { "z" })
 }
 
 // How far off a mark is, what the panel says of it, and in what color.
@@ -407,7 +341,7 @@ test "any keys, at any size of screen, can be followed by quitting" (
   rows: Extent,
   choices: List<u8>,
 ) {
-  var player = Player { app: App(seed), session: ui.Session.new((columns, rows)) }
+  var player = Player.at_guide(seed, (columns, rows))
   _ = player.press(if seed % 2 == 0 { "\r" } else { "\rsz\r" })
   for choice in choices.first_items(30) {
     events = player.session.active_events().filter(event => event is not :key(:char('q'), _))
@@ -419,22 +353,6 @@ test "any keys, at any size of screen, can be followed by quitting" (
   _ = player.press("q")
   expect player.session.has_quit()
 }
-
-fn Player.cursor(self) -> (Int, Int) {
-  book = @app.notebook else panic("the notebook is closed")
-  (book.cursor.x, book.cursor.y)
-}
-
-// Returns the characters of a square and their style, as an 80 by 24 screen has them. Its map is 26
-// squares by 21, and keeps the cursor, or else her, as near the middle as it can.
-fn Player.drawn(edit self, x: Int, y: Int) -> Run {
-  focus = @app.notebook?.cursor else @app.walk.at
-  (column, row) = (2 * (x - (focus.x - 13).clamp(0, 22)), 1 + y - (focus.y - 10).clamp(0, 9))
-  cells = @frame().runs()[row].flat_map(run => run.text.char_list().map(char => (char, run.style)))
-  Run { text: "{cells[column].0}{cells[column + 1].0}", style: cells[column].1 }
-}
-
-fn Player.sees(edit self, x: Int, y: Int) -> Text { @drawn(x, y).text }
 
 test "the notebook opens and closes whether she stands or kneels, and space does nothing in it" {
   var player = Player(2)
@@ -536,9 +454,6 @@ test "a note stays as it was, though its prints have filled" {
   expect reopened.contains("the fox's page  7:41") and panel(reopened)[1..] == under_her[1..]
   expect panel(player.press("l"))[1..] == beside[1..]
 }
-
-// In wood 42, this takes her to (38, 8), where she kneels and opens the notebook.
-const to_the_crossing = "l".repeat(4) + "u".repeat(11) + "l" + "u".repeat(10) + " o"
 
 test "a pile of three fits beside the legend, and gives no step's time or purpose" {
   var player = Player(42)
@@ -914,12 +829,6 @@ test "the way into the bed is fresher than that into a thicket whose way out is 
   expect verdicts[8] == "Found it!" and verdicts[9].starts_with("1 square off")
 }
 
-// Returns how many more seconds the top print under her can be read for.
-fn Player.seconds_left(self) -> Int {
-  top = @app.walk.prints_here().last() else panic("she stands on none")
-  top.time + 210 * minute - @app.walk.now
-}
-
 test "she isn't asked to kneel for a print that will fill first, but may" {
   (seed, keys, square, seconds) = each(
     (u64(0), "kkkkkkkkykkkkkuuukkkuuuu", Square { x: 18, y: 5 }, 16),
@@ -978,7 +887,7 @@ test "the wood after the last is wood 0, and the guide stays closed" {
 }
 
 test "escape closes the guide, as enter does" {
-  var player = Player { app: App(2), session: ui.Session.new((80, 24)) }, other = Player(2)
+  var player = Player.at_guide(2), other = Player(2)
   expect player.press("").contains("Last night a fox")
   expect player.press("\x1b") == other.press("")
 }
