@@ -1,8 +1,12 @@
-import ./close_up
 import ./grid { Square }
 import ./mystery { Lateness, Mystery }
 import ./plain
 import ./player { Player, to_the_crossing }
+import ./screen_parts {
+  key_hints, kneeling_reading, legend, map_lines, message, note_heading, noted_reading, panel,
+  panel_text, read_kneeling, read_note, shows_close_up, summary_text, title, top_row,
+  underfoot_text, verdict, words_of,
+}
 import ./steps { hour }
 import ./wood
 
@@ -44,19 +48,11 @@ test "kneeling lists a pile from the top down, with each print's heading and str
   expect player.press("").contains("Something has stepped")
   [earlier, later] = truth.readable(square, 8 * hour) else panic("it has two")
   expect earlier.time < later.time
-  lines = player.press(" ").lines().map(line => Text(line))
-  expect lines[10].contains("top: {later.animal.species.name} {later.heading.arrow}")
-  expect lines[11].contains("{later.stride_cm()} cm")
-  expect lines[12].contains("under: {earlier.animal.species.name} {earlier.heading.arrow}")
-  expect lines[13].contains("{earlier.stride_cm()} cm")
-}
-
-// Returns the lines of the panel beside the map.
-fn panel(screen: Str) -> List<Text> {
-  screen.lines().map(line => {
-    chars = line.char_list()
-    Text(chars.last_items(max(chars.size - 52, 0)).map(char => "{char}").join("").trim())
-  })
+  lines = words_of(kneeling_reading(player.press(" ")))
+  expect lines[0].contains("top: {later.animal.species.name} {later.heading.arrow}")
+  expect lines[1].contains("{later.stride_cm()} cm")
+  expect lines[2].contains("under: {earlier.animal.species.name} {earlier.heading.arrow}")
+  expect lines[3].contains("{earlier.stride_cm()} cm")
 }
 
 test "the close-up shows a pile as it is now, and not as she noted it" {
@@ -70,21 +66,20 @@ test "the close-up shows a pile as it is now, and not as she noted it" {
 
   // The bottom print has just been lost, and the top one is blurred.
   player.dawdle(max(pile[0].time + 210 * minute, pile[2].time + 150 * minute))
-  lines = panel(player.press(" "))
+  reading = kneeling_reading(player.press(" "))
   left = plain.readable(truth, square, player.app.walk.now)
   expect left == pile[1..]
-  var picture = Frame.new((26, 9))
-  close_up.draw(edit picture, left, player.app.walk.now)
-  for row, line in picture.text().lines() { expect lines[1 + row] == line.trim() }
-  expect lines[10] == "top: {pile[2].animal.species.name} {pile[2].heading.arrow} blurred"
-  expect lines[11] == "{pile[2].stride_cm()} cm {"━".repeat(pile[2].stride_cm().ceil_div(14))}"
-  expect lines[12].starts_with("under: ") and lines[14] == ""
+  expect shows_close_up(reading, left, player.app.walk.now)
+  lines = words_of(reading)
+  expect lines[0] == "top: {pile[2].animal.species.name} {pile[2].heading.arrow} blurred"
+  expect lines[1] == "{pile[2].stride_cm()} cm {"━".repeat(pile[2].stride_cm().ceil_div(14))}"
+  expect lines[2].starts_with("under: ") and lines.size == 4
 
   player.dawdle(pile[2].time + 210 * minute)
-  expect panel(player.press(" "))[10].starts_with("Only a dent.")
+  expect read_kneeling(player.press(" "))[0].starts_with("Only a dent.")
   player.dawdle(pile[2].time + 250 * minute)
-  expect panel(player.press(""))[1].starts_with("No print underfoot.")
-  expect panel(player.press(" "))[10] == "Smooth snow."
+  expect underfoot_text(player.press("")).starts_with("No print underfoot.")
+  expect read_kneeling(player.press(" ")) == ["Smooth snow."]
   expect player.app.walk.noted(square) == pile
 }
 
@@ -92,19 +87,11 @@ const invitation = "Something has stepped here. Kneel to read it."
 const too_late_to_kneel = "This print will fill before you can kneel."
 const only_a_dent = "Only a dent. Too much snow has fallen to read it."
 
-// Returns the first paragraph of the panel, with its lines joined.
-fn underfoot_text(screen: Str) -> Text {
-  lines = panel(screen)
-  end = lines[1..].find_where(line => line.is_empty()) else panic("a gap follows it")
-  lines[1..=end].join(" ")
-}
-
 test "the panel says when a dent is past reading, and the legend explains it" {
   var player = Player(2)
   screen = player.press("ll")
   expect underfoot_text(screen) == only_a_dent and not screen.contains("Kneel to read it")
-  lines = panel(screen)
-  expect lines[4..10] == [
+  expect legend(screen) == [
     "•  a dent, not yet read",
     "·  a dent, past reading",
     "f→ fox  h→ hare  d→ deer",
@@ -113,11 +100,12 @@ test "the panel says when a dent is past reading, and the legend explains it" {
     "▟▙ pine      ▐▌ birch",
   ]
 
-  expect lines.join(" ").contains("It's snowing. Prints from before 3:30 are past reading.")
+  lines = panel(screen)
+  expect panel_text(screen).contains("It's snowing. Prints from before 3:30 are past reading.")
   expect lines.has("s? startled  not marked") and lines.has("z? sleeping  not marked")
 
   before = player.app.walk.now
-  expect panel(player.press(" ")).join(" ").contains(only_a_dent)
+  expect panel_text(player.press(" ")).contains(only_a_dent)
   expect player.app.walk.now == before + 30
 }
 
@@ -163,7 +151,7 @@ test "as any print fills, the panel says what's underfoot and the legend has its
       else => "No print underfoot. Find a line of dents, and kneel."
     }
 
-    expect sign.is_blank() or panel(screen)[4..10].any(line => line.contains(sign))
+    expect sign.is_blank() or legend(screen).any(line => line.contains(sign))
   }
 }
 
@@ -173,7 +161,7 @@ test "the clock and the panel keep up with her walk and her marks" {
   screen = player.press("z")
   lines = panel(screen)
   expect screen.contains("walking  8:15")
-  expect lines.join(" ").contains("Prints from before 4:45 are past reading.")
+  expect panel_text(screen).contains("Prints from before 4:45 are past reading.")
   expect lines.has("s? startled  not marked") and lines.has("z? sleeping  marked")
 }
 
@@ -201,7 +189,7 @@ fn shows_wood(screen: Str, tile_of: fn(Square) -> map.Tile) -> Bool {
       tile_of(grid.square_at(x, y) else panic("it's in the wood")).text
     })
 
-    if not lines[1 + y].starts_with(texts.join("").trim_end()) { return false }
+    if not lines[top_row + y].starts_with(texts.join("").trim_end()) { return false }
   }
 
   true
@@ -269,33 +257,32 @@ test "each verdict goes by its own mark, wherever she stands when she hands them
   player.mark_off_by(:startled, fright.0)
   player.mark_off_by(:sleeping, bed.0)
   player.go_to(wood.gate)
-  lines = panel(player.press("\r\r"))
-
-  solved = player.app.walk.mystery
-  expect lines[1] == "where the fox was startled" and lines[3] == fright.1
-  expect lines[4] == "{fright.2}, at {clock(solved.event(:startled).time)}"
-  expect lines[6] == "where it sleeps" and lines[8] == bed.1
-  expect lines[9] == "{bed.2}, at {clock(solved.event(:sleeping).time)}"
+  screen = player.press("\r\r")
 
   rows = player.frame().runs()
-  for (row, outcome) in [(3, fright), (8, bed)] {
-    expect rows[row].any(run => run.text.contains(outcome.1) and run.style.color == outcome.3)
+  for (question, words, (_, headline, distance, color)) in [
+    (Question.startled, "where the fox was startled", fright),
+    (Question.sleeping, "where it sleeps", bed),
+  ] {
+    shown = verdict(screen, question)
+    expect shown.question == words and shown.headline == headline
+    expect shown.detail == "{distance}, at {clock(player.app.walk.mystery.event(question).time)}"
+    expect rows[shown.row].any(run => run.text.contains(headline) and run.style.color == color)
   }
 
   found = [fright, bed].count(outcome => outcome.0 <= 2)
   minutes = (player.app.walk.now - 7 * hour) / 60
   praise = ["The snow kept its secrets.", "You read half the story.", "You can read the snow."]
-  expect lines[11..14].join(" ").trim()
-    == "You found {found} of 2 in {minutes} minutes. {praise[found]}"
+  expect summary_text(screen) == "You found {found} of 2 in {minutes} minutes. {praise[found]}"
 }
 
 test "each verdict is held back until the replay reaches its event" {
   var player = Player(1)
   _ = player.press("sz\r")
-  at_fright = panel(player.press("s"))
-  expect at_fright[3] == "Missed." and at_fright[8] == "Watch…"
-  expect not at_fright.any(line => line.contains("You found"))
-  expect panel(player.press("\x1b[D"))[3] == "Watch…"
+  at_fright = player.press("s")
+  expect verdict(at_fright, :startled).headline == "Missed."
+  expect verdict(at_fright, :sleeping).headline == "Watch…" and not at_fright.contains("You found")
+  expect verdict(player.press("\x1b[D"), :startled).headline == "Watch…"
 }
 
 test "the replay pauses and winds" {
@@ -359,10 +346,10 @@ test "the notebook opens and closes whether she stands or kneels, and space does
   before = player.press(each("kk", "kk "))
   expect before.contains("o notebook") and before.contains("q quit")
   opened = player.press("o")
-  expect opened.lines()[0].contains("notebook") and player.cursor() == (12, 27)
+  expect title(opened).contains("notebook") and player.cursor() == (12, 27)
   expect player.press(" ") == opened and player.wait(20) == opened
   expect player.press("hhkk o").count("@") == 1 and player.app.walk.at == Square { x: 12, y: 27 }
-  expect player.press("").lines()[0] == before.lines()[0]
+  expect title(player.press("")) == title(before)
   expect player.press("o") == opened
 }
 
@@ -393,7 +380,7 @@ test "p turns the pages round, the cursor stays put, and the notebook reopens on
   var player = Player(18_446_744_073_709_551_615)
   _ = player.press("okk")
   for page in ["hares'", "deer's", "fox's", "hares'"] {
-    expect player.press("p").lines()[0].ends_with("notebook, the {page} page  7:00")
+    expect title(player.press("p")).ends_with("notebook, the {page} page  7:00")
     expect player.cursor() == (12, 27)
   }
 
@@ -414,10 +401,8 @@ test "the fox's page tells creeping from walking" {
   expect [11, 12, 13].map(x => player.sees(x, 26)) == ["c←", "c←", "w←"]
 }
 
-// Returns the lines of the notebook's panel that come under the close-up, without their rulers.
-fn listed(screen: Str) -> List<Text> {
-  lines = panel(screen)[11..].map(line => Text(line.replace("━", "").trim()))
-  copy lines[..lines.find_where(line => line.is_empty() or line.starts_with("c creep")) else 0]
+fn around_the_map(screen: Str) -> List<Text> {
+  panel(screen) + [message(screen), key_hints(screen)]
 }
 
 test "the panel gives the cursor's whole note on every page" {
@@ -425,34 +410,36 @@ test "the panel gives the cursor's whole note on every page" {
   opened = player.press("kkkyy o")
   expect opened.contains("page  7:01") and player.cursor() == (10, 24)
   expect player.sees(10, 24) == "  " and player.sees(10, 23) == "w↖" and player.sees(11, 24) == "w↖"
-  expect panel(opened)[1] == "Noted at 7:01" and listed(opened) == ["deer → blurred", "64 cm"]
+  expect note_heading(opened) == "Noted at 7:01"
+    and read_note(opened) == ["deer → blurred", "64 cm"]
 
   beside = player.press("l")
   expect player.sees(10, 24) == "@ "
-  expect listed(beside) == ["top: fox ↖ crisp", "44 cm", "under: deer → blurred", "63 cm"]
-  expect panel(player.press("p"))[1..] == panel(beside)[1..]
+  expect read_note(beside) == ["top: fox ↖ crisp", "44 cm", "under: deer → blurred", "63 cm"]
+  expect around_the_map(player.press("p")) == around_the_map(beside)
   expect player.sees(10, 23) == "  " and player.sees(11, 24) == "  "
-  expect not player.press("").lines()[1..22].any(line => line.first_bytes(52).contains("w"))
+  expect not map_lines(player.press("")).any(line => line.contains("w"))
   _ = player.press("p")
   expect player.sees(11, 24) == "w→"
 
   empty = player.press("k")
   expect player.sees(11, 23) == "  "
-  expect panel(empty)[1] == "Noted at 7:01" and listed(empty) == ["Nothing to read."]
+  expect note_heading(empty) == "Noted at 7:01" and read_note(empty) == ["Nothing to read."]
   unnoted = player.press("k")
-  expect panel(unnoted)[1] == "Not noted." and listed(unnoted).is_empty()
+  expect note_heading(unnoted) == "Not noted." and read_note(unnoted).is_empty()
   expect player.press("o").contains("kneeling  7:01")
   expect player.app.walk.at == Square { x: 10, y: 24 } and player.sees(11, 23) == "· "
 }
 
 test "a note stays as it was, though its prints have filled" {
   var player = Player(2)
-  (under_her, beside) = (panel(player.press("kkkyy o")), panel(player.press("l")))
+  (under_her, beside) = (player.press("kkkyy o"), player.press("l"))
   later = player.press("ppkko" + " ".repeat(160))
   expect later.contains("kneeling  7:41") and later.contains("Only a dent.")
   reopened = player.press("o")
-  expect reopened.contains("the fox's page  7:41") and panel(reopened)[1..] == under_her[1..]
-  expect panel(player.press("l"))[1..] == beside[1..]
+  expect reopened.contains("the fox's page  7:41")
+  expect around_the_map(reopened) == around_the_map(under_her)
+  expect around_the_map(player.press("l")) == around_the_map(beside)
 }
 
 test "a pile of three fits beside the legend, and gives no step's time or purpose" {
@@ -465,7 +452,7 @@ test "a pile of three fits beside the legend, and gives no step's time or purpos
   expect player.sees(39, 9) == "W↙"
 
   screen = player.press("n")
-  expect listed(screen) == [
+  expect read_note(screen) == [
     "top: hare ↙ crisp",
     "61 cm",
     "under: fox ↖ softened",
@@ -474,7 +461,7 @@ test "a pile of three fits beside the legend, and gives no step's time or purpos
     "173 cm",
   ]
 
-  expect panel(screen)[17..22] == [
+  expect panel(screen).last_items(5) == [
     "",
     "c creep  w walk  r run",
     "C W R  several of its kind",
@@ -493,11 +480,11 @@ test "a note shows just what kneeling showed, at any time afterward" (
   prints =
     grid.all_squares().filter(square => not plain.readable(truth, square, 8 * hour).is_empty())
   player.go_to(prints[choice % prints.size])
-  kneeling = panel(player.press(" "))
+  kneeling = kneeling_reading(player.press(" "))
   noted_at = player.app.walk.now
   player.dawdle(noted_at + Int(minutes) * minute)
-  note = panel(player.press("o"))
-  expect note[1] == "Noted at {clock(noted_at)}" and note[2..18] == kneeling[1..17]
+  opened = player.press("o")
+  expect note_heading(opened) == "Noted at {clock(noted_at)}" and noted_reading(opened) == kneeling
 }
 
 const not_open_ground = "Mark open ground that you have seen."
@@ -558,10 +545,10 @@ test "in the replay, the notebook gives each step's time and purpose, and goes t
 
   opened = player.press("o")
   expect opened.contains("the fox's page  7:03") and player.cursor() == (38, 8)
-  expect listed(opened) is [_, _, "5:18 roaming", _, _, "4:49 stalking"]
+  expect read_note(opened) is [_, _, "5:18 roaming", _, _, "4:49 stalking"]
   beside = player.press("n")
   expect beside.contains("wood 42") and player.cursor() == (39, 9)
-  expect listed(beside) == [
+  expect read_note(beside) == [
     "top: hare ↙ crisp",
     "61 cm",
     "6:00 roaming",
@@ -574,22 +561,21 @@ test "in the replay, the notebook gives each step's time and purpose, and goes t
   ]
 
   note = player.app.walk.note(Square { x: 39, y: 9 }) else panic("she knelt by it")
-  var picture = Frame.new((26, 9))
-  close_up.draw(edit picture, note.prints, note.time)
-  for row, line in picture.text().lines() { expect panel(beside)[2 + row] == line.trim() }
-  expect panel(beside)[20..22] == ["c creep  w walk  r run", "C W R  several of its kind"]
+  expect shows_close_up(noted_reading(beside), note.prints, note.time)
+  expect panel(beside).last_items(2) == ["c creep  w walk  r run", "C W R  several of its kind"]
 
   _ = player.press("s")
   fright = player.app.walk.mystery.event(:startled).place
   expect player.cursor() == (fright.x, fright.y)
   at_bed = player.press("z")
-  expect player.cursor() == (15, 23) and panel(at_bed)[1] == "Not noted."
+  expect player.cursor() == (15, 23) and note_heading(at_bed) == "Not noted."
   expect player.press("\r ") == at_bed and player.wait(32) == at_bed
 
   expect player.press("o") == before and player.wait(10) != before
-  verdicts = panel(player.press("\r"))
-  expect verdicts[3] == "Found it!" and verdicts[4].starts_with("1 square off")
-  expect verdicts[8] == "Missed." and verdicts[9].starts_with("24 squares off")
+  ending = player.press("\r")
+  (at_fright, by_bed) = (verdict(ending, :startled), verdict(ending, :sleeping))
+  expect at_fright.headline == "Found it!" and at_fright.detail.starts_with("1 square off")
+  expect by_bed.headline == "Missed." and by_bed.detail.starts_with("24 squares off")
 }
 
 test "the replay's notebook has the pages that she handed in, and a paused replay stays paused" {
@@ -597,12 +583,8 @@ test "the replay's notebook has the pages that she handed in, and a paused repla
   left = player.press("kkkyy oksjzoo")
   paused = player.press("\r \x1b[C")
   opened = player.press("o")
-  for row in 0..22 {
-    expect opened.lines()[row].char_list().first_items(52).filter(char => char != ' ')
-      == left.lines()[row].char_list().first_items(52).filter(char => char != ' ')
-  }
-
-  expect opened.lines()[22].is_blank() and opened.contains("s z jump to answer  o close")
+  expect title(opened) == title(left) and map_lines(opened) == map_lines(left)
+  expect message(opened).is_blank() and opened.contains("s z jump to answer  o close")
   _ = player.press("\x1b[C o")
   expect player.wait(10) == paused
 }
@@ -610,7 +592,7 @@ test "the replay's notebook has the pages that she handed in, and a paused repla
 test "the next wood starts with an empty notebook" {
   var player = Player(2)
   screen = player.press(" sz\rno")
-  expect screen.contains("wood 3") and panel(screen)[1] == "Not noted."
+  expect screen.contains("wood 3") and note_heading(screen) == "Not noted."
   expect grid.all_squares().all(square => player.app.walk.note(square) is none)
 }
 
@@ -622,7 +604,7 @@ test "the replay's notebook says when the fox was going to bed" {
   ) else panic("none")
   player.go_to(step.to)
   expect not player.press(" o").contains("going to bed")
-  expect listed(player.press("sz\ro")).has("{clock(step.time)} going to bed")
+  expect read_note(player.press("sz\ro")).has("{clock(step.time)} going to bed")
 }
 
 const notebook_key_choices = ["k", "j", "h", "l", "y", "u", "b", "n", "p", "s", "z", " ", "?k?"]
@@ -654,13 +636,13 @@ test "an hour late, she finds more of the prints filled" {
   var player = Player(42, late: 60)
   opening = player.press("")
   expect opening.contains("walking  8:00") and player.app.walk.at == wood.gate
-  expect panel(opening).join(" ").contains("Prints from before 4:30 are past reading.")
-  expect opening.lines()[22].is_blank()
+  expect panel_text(opening).contains("Prints from before 4:30 are past reading.")
+  expect message(opening).is_blank()
 
   expect player.press(to_the_crossing + "o").contains("kneeling  8:03")
   expect player.app.walk.at == Square { x: 38, y: 8 }
-  expect panel(player.press(""))[10..15].map(line => Text(line.replace("━", "").trim()))
-    == ["top: fox ↖ blurred", "47 cm", "under: fox ↘ blurred", "22 cm", ""]
+  expect read_kneeling(player.press(""))
+    == ["top: fox ↖ blurred", "47 cm", "under: fox ↘ blurred", "22 cm"]
   expect player.sees(38, 7) == "· " and player.sees(39, 7) == "· "
 
   var early = Player(42)
@@ -668,14 +650,11 @@ test "an hour late, she finds more of the prints filled" {
   expect early.sees(38, 7) == "h↘" and early.sees(39, 7) == "h→"
 }
 
-// Returns the replay's summary, with its lines joined.
-fn summary_text(screen: Str) -> Text { panel(screen)[11..22].join(" ").trim() }
-
 test "a late walk has the same replay, and its summary counts from when she set out" {
   var player = Player(42, late: 60)
   marked = player.press(to_the_crossing + "nsz")
-  expect panel(marked)[1] == "Noted at 8:03"
-  expect listed(marked) == [
+  expect note_heading(marked) == "Noted at 8:03"
+  expect read_note(marked) == [
     "top: hare ↙ softened",
     "61 cm",
     "under: fox ↖ blurred",
@@ -684,11 +663,12 @@ test "a late walk has the same replay, and its summary counts from when she set 
     "173 cm",
   ]
 
-  expect panel(marked)[20..22] == ["s? startled  marked", "z? sleeping  marked"]
+  expect panel(marked).last_items(2) == ["s? startled  marked", "z? sleeping  marked"]
   expect player.press("\r").contains("the night  3:00")
   ending = player.press("\r")
   expect ending.contains("the night  7:00")
-  expect panel(ending)[3..5] == ["Found it!", "1 square off, at 5:19"]
+  fright = verdict(ending, :startled)
+  expect fright.headline == "Found it!" and fright.detail == "1 square off, at 5:19"
   expect summary_text(ending)
     == "You found 1 of 2 in 3 minutes. You read half the story. You set out at 8:00."
 }
@@ -703,8 +683,8 @@ test "half an hour late, the oldest dents are gone" {
   }
 
   note = player.press(" ol")
-  expect panel(note)[1] == "Noted at 7:31"
-  expect listed(note) == ["top: fox ↖ softened", "44 cm", "under: deer → blurred", "63 cm"]
+  expect note_heading(note) == "Noted at 7:31"
+  expect read_note(note) == ["top: fox ↖ softened", "44 cm", "under: deer → blurred", "63 cm"]
 }
 
 test "the next wood begins just as late" {
@@ -733,13 +713,13 @@ test "she's told if she has to set out early, and the next wood goes by what she
   var player = Player(15, late: 70)
   opening = player.press("")
   expect opening.contains("walking  7:52")
-  expect opening.lines()[22].trim()
+  expect message(opening)
     == "You set out at 7:52, since at 8:10 the snow would hide a clue that you need."
   expect summary_text(player.press("sz\r\r"))
     == "You found 0 of 2 in 0 minutes. The snow kept its secrets. You set out at 7:52."
   next = player.press("n")
   expect next.contains("wood 16 ") and next.contains("walking  8:10")
-  expect next.lines()[22].is_blank()
+  expect message(next).is_blank()
 }
 
 test "a late walk that has to begin at 7:00 ends as an early one does" {
@@ -760,12 +740,7 @@ test "however late she asks for, it's the wood's own night, and fair at the time
   opening = player.press("")
   expect opening.contains("walking  {clock(now)}") and plain.is_fair(truth, now)
   expect (now == asked) == plain.is_fair(truth, asked)
-  expect (now == asked) == opening.lines()[22].is_blank()
-}
-
-// Returns the lines of the panel that come under the close-up as she kneels, without their rulers.
-fn read_kneeling(screen: Str) -> List<Text> {
-  panel(screen)[10..16].map(line => Text(line.replace("━", "").trim())).filter(line => line != "")
+  expect (now == asked) == message(opening).is_blank()
 }
 
 test "a late walk leaves her time to read the fright's walking print, and then its bound" {
@@ -778,7 +753,7 @@ test "a late walk leaves her time to read the fright's walking print, and then i
   at_bound = player.press("nnn")
   expect read_kneeling(at_bound) == ["fox ↘ blurred", "125 cm"]
   expect at_bound.contains("kneeling  7:53") and player.app.walk.at == Square { x: 18, y: 13 }
-  expect opening.lines()[22].trim()
+  expect message(opening)
     == "You set out at 7:50, since at 8:00 the snow would hide a clue that you need."
 }
 
@@ -794,7 +769,7 @@ test "the guide allows for a fox that came back to its thicket, and all its advi
   var player = Player(44)
   screen = player.press("?")
   expect not screen.contains("didn't leave")
-  expect screen.lines()[0].trim() == "Reading the Snow"
+  expect title(screen) == "Reading the Snow"
   expect screen.lines().filter_map(line => line.trim().strip_prefix("• ")) == [
     "Standing, you see only dents. Kneel to read and note the prints around you.",
     "A run leaves a print on every third square. Ice and brambles take none.",
@@ -816,8 +791,8 @@ test "a fox that left a thicket and came back has a fresher way in than its way 
   expect way_out[0].starts_with("top: hare") and way_out[2..] == ["under: fox ↗ blurred", "40 cm"]
   expect read_kneeling(player.press("jj")) == ["fox ← crisp", "40 cm"]
   expect player.app.walk.at == Square { x: 24, y: 16 }
-  verdicts = panel(player.press("zs\r\r"))
-  expect verdicts[8] == "Found it!" and verdicts[9].starts_with("1 square off")
+  bed = verdict(player.press("zs\r\r"), :sleeping)
+  expect bed.headline == "Found it!" and bed.detail.starts_with("1 square off")
 }
 
 test "the way into the bed is fresher than that into a thicket whose way out is trampled" {
@@ -825,8 +800,8 @@ test "the way into the bed is fresher than that into a thicket whose way out is 
   expect read_kneeling(astray.press("kkkkuuuuuuu ")) == ["fox → blurred", "39 cm"]
   expect read_kneeling(player.press("kkyy "))[..2] == ["top: fox ← crisp", "46 cm"]
   expect player.app.walk.at == Square { x: 10, y: 25 }
-  verdicts = panel(player.press("zs\r\r"))
-  expect verdicts[8] == "Found it!" and verdicts[9].starts_with("1 square off")
+  bed = verdict(player.press("zs\r\r"), :sleeping)
+  expect bed.headline == "Found it!" and bed.detail.starts_with("1 square off")
 }
 
 test "she isn't asked to kneel for a print that will fill first, but may" {
@@ -869,20 +844,19 @@ test "in any print's last minutes, the panel says truly whether kneeling will re
 
 test "brambles and trees stop her at no cost in time, and the message names them" {
   var player = Player(2)
-  expect player.press("kkl").lines()[22].trim()
-    == "The brambles are too thick to enter, or to see into."
-  expect player.press("yh").lines()[22].trim() == "A pine is in the way."
-  expect player.press("ukk").lines()[22].trim() == "A birch is in the way."
+  expect message(player.press("kkl")) == "The brambles are too thick to enter, or to see into."
+  expect message(player.press("yh")) == "A pine is in the way."
+  expect message(player.press("ukk")) == "A birch is in the way."
   before = player.app.walk.now
   expect player.press("k".repeat(10)).contains("walking  7:00")
   expect player.app.walk.at == Square { x: 12, y: 24 } and player.app.walk.now == before
-  expect player.press("l").lines()[22].is_blank() and player.app.walk.at == Square { x: 13, y: 24 }
+  expect message(player.press("l")).is_blank() and player.app.walk.at == Square { x: 13, y: 24 }
 }
 
 test "the wood after the last is wood 0, and the guide stays closed" {
   var player = Player(18_446_744_073_709_551_615)
   screen = player.press("sz\rn")
-  expect screen.lines()[0].contains("wood 0 ") and screen.lines()[0].contains("walking  7:00")
+  expect title(screen).contains("wood 0 ") and title(screen).contains("walking  7:00")
   expect not screen.contains("Last night a fox")
 }
 
@@ -911,28 +885,30 @@ test "the line under the map tells of the fox's coming until its first event" {
     ("\x1b[C", "3:09", "3:08  The fox sees a hare, and creeps closer."),
   ] {
     screen = player.press(keys)
-    expect screen.contains("paused  {time}") and screen.lines()[22].trim() == caption
+    expect screen.contains("paused  {time}") and message(screen) == caption
   }
 }
 
 test "at the end of the night, space plays it again and hides the verdicts" {
   var player = Player(2)
   ending = player.press("sz\r \x1b[C\x1b[C\x1b[C\r")
-  expect ending.lines()[0].ends_with("7:00") and ending.count("Missed.") == 2
-  expect ending.lines()[22].trim() == "6:07  The fox curls up in the brambles and sleeps."
-  expect ending.lines()[23].starts_with("space play")
+  expect title(ending).ends_with("7:00") and ending.count("Missed.") == 2
+  expect message(ending) == "6:07  The fox curls up in the brambles and sleeps."
+  expect key_hints(ending).starts_with("space play")
 
   again = player.press(" ")
   expect again.contains("the night  3:00") and again.count("Watch…") == 2
-  expect summary_text(again) == "" and again.lines()[23].starts_with("space pause")
+  expect summary_text(again) == "" and key_hints(again).starts_with("space pause")
   expect player.wait(1).contains("the night  3:01")
 }
 
 test "a mark on the very square is 0 squares off, and the summary can count 1 minute" {
   var player = Player(2)
   screen = player.press("luukkuuuuukuusz\r\r")
-  expect panel(screen)[3..5] == ["Found it!", "0 squares off, at 4:53"]
-  expect panel(screen)[8..10] == ["Missed.", "17 squares off, at 6:07"]
+  fright = verdict(screen, :startled)
+  expect fright.headline == "Found it!" and fright.detail == "0 squares off, at 4:53"
+  bed = verdict(screen, :sleeping)
+  expect bed.headline == "Missed." and bed.detail == "17 squares off, at 6:07"
   expect summary_text(screen) == "You found 1 of 2 in 1 minute. You read half the story."
 }
 
@@ -940,10 +916,10 @@ test "at 10:30 the panel says that no print can be read, and she can still hand 
   var player = Player(18, late: 90)
   before = player.press(" ".repeat(478))
   expect before.contains("walking  10:29")
-  expect panel(before).join(" ").contains("It's snowing. Prints from before 6:59 are past reading.")
+  expect panel_text(before).contains("It's snowing. Prints from before 6:59 are past reading.")
   after = player.press("  ")
   expect after.contains("walking  10:30")
-  expect panel(after).join(" ").contains("No print can be read now. Go by your notes.")
+  expect panel_text(after).contains("No print can be read now. Go by your notes.")
   expect summary_text(player.press("sz\r\r"))
     == "You found 0 of 2 in 120 minutes. The snow kept its secrets. You set out at 8:30."
 }
