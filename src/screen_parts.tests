@@ -9,6 +9,7 @@ import ./steps { Step, Time }
 pub const top_row = 1
 pub const map_rows = 21
 pub const map_columns = 52
+pub const panel_columns = 28
 const message_row = top_row + map_rows
 const keys_row = message_row + 1
 
