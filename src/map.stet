@@ -5,9 +5,10 @@ import ./grid { Square }
 import ./notebook { Notebook }
 import ./palette
 import ./questions { Question }
-import ./replay { Replay }
+import ./replay
+import ./scene { Scene }
 import ./snow { Clarity, Snow }
-import ./steps { Animal, Gait, Species, Step, Time }
+import ./steps { Gait, Species, Step, Time }
 import ./walk { Walk }
 import ./wood { Ground }
 
@@ -186,41 +187,6 @@ pub fn with_flake(take tile: Tile, square: Square, beat: Int) -> Tile {
   var rng = random.stream(square.x - beat / 2, square.y - beat)
   if not (tile.text == unseen or tile.text == bare) or not rng.chance(flake_density) { return tile }
   Tile { text: "* ", style: Style { ..tile.style, color: palette.flake } }
-}
-
-// The night as far as the replay has shown it.
-pub type Scene { playback: Replay, pub readonly lying: Snow, animals: List<Step> }
-  // `animals` has the step that brought each to where it is, and no other.
-  claim every step: Step {
-    @animals.has(step) == replay.is_last_move(step, @lying.steps)
-  }
-
-pub fn Scene.new(morning: Walk, playback: Replay) -> Scene {
-  // It's the very night whose prints she walked among.
-  spec truth = morning.mystery.night.snow
-  claim result.lying.steps == truth.steps.filter(step => step.time < playback.now)
-  claim identical(result.lying.wood, truth.wood) and result.playback == playback
-
-  lying = playback.snow(morning.mystery.night)
-  Scene {
-    playback,
-    animals: Animal.all.filter_map(animal => replay.latest_step(lying, animal)),
-    lying,
-  }
-}
-
-// The view follows the fox, from where it's about to come into the wood. It aims at the middle of
-// the last few steps, so that it doesn't jerk at each bound.
-pub fn Scene.focus(self, morning: Walk) -> Square {
-  trail = @lying.steps.filter(step => step.animal is :fox)
-  recent = trail.last_items(4)
-  if not recent.is_empty() {
-    (x, y) = (recent.sum(step => Int(step.to.x)), recent.sum(step => Int(step.to.y)))
-    return Square { x: x / recent.size, y: y / recent.size }
-  }
-
-  first = morning.mystery.night.snow.steps.first_where(step => step.animal is :fox)
-  first?.from else panic("the fox of a fair night has moved")
 }
 
 spec fn is_revealed(morning: Walk, scene: Scene, question: Question, square: Square) -> Bool {

@@ -2,8 +2,9 @@
 import colors { ColorSupport }
 import ./mystery { Mystery }
 import ./plain
+import ./replay { Replay }
 import ./routes { route }
-import ./steps { hour, minute }
+import ./steps { Animal, hour, minute }
 
 // Returns the two characters of each square, as `draw` puts them in a frame that fits the wood.
 fn drawn(tile_of: fn(Square) -> Tile) -> Map<Square, Text> {

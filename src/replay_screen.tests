@@ -6,6 +6,7 @@ import ./map
 import ./player { Player, to_the_crossing }
 import ./questions { Question }
 import ./replay { Replay }
+import ./scene { Scene }
 import ./screen_parts {
   key_hints, message, note_heading, panel, panel_columns, read_note, summary_text, title, top_row,
   verdict,
@@ -37,7 +38,7 @@ test "the replay on the screen is her night, at the time in its title" {
   for _ in 0..4 {
     screen = player.press("\x1b[C".repeat(19))
     playback.seek(playback.now + 57 * minute)
-    scene = map.Scene(player.app.walk, playback)
+    scene = Scene(player.app.walk, playback)
     expect screen.contains("paused  {clock(playback.now)}")
     expect shows_wood(screen, square => map.true_tile(player.app.walk, scene, square))
 
@@ -52,7 +53,7 @@ test "the replay keeps the fox in view" (seed: u64) {
   var playback = Replay()
   while playback.is_playing() {
     playback.seek(playback.now + minute)
-    scene = map.Scene(app.walk, playback)
+    scene = Scene(app.walk, playback)
     fox = replay.latest_step(scene.lying, :fox) else panic("it sets out at once")
     expect scene.focus(app.walk).distance(fox.to) <= 5
   }

@@ -9,6 +9,7 @@ import ./night
 import ./notebook { Notebook }
 import ./questions { Question }
 import ./replay { Replay }
+import ./scene { Scene }
 import ./sidebar
 import ./steps { Species, Time, clock, minute }
 import ./verdicts
@@ -154,7 +155,7 @@ fn answer_keys(edit app: App) {
 
 fn replay_screen(app: App, playback: Replay) {
   morning = app.walk
-  scene = map.Scene(morning, playback)
+  scene = Scene(morning, playback)
   title_bar(
     app.seed,
     if playback.is_paused { "the night, paused" } else { "the night" },
