@@ -7,16 +7,12 @@ import ./palette
 import ./questions { Question }
 import ./replay
 import ./scene { Scene }
-import ./snow { Clarity, Snow }
-import ./steps { Gait, Species, Step, Time }
+import ./steps { Species, Step }
+import ./tiles {
+  Tile, animal_tile, badge, bare, fog, ground_tile, is_latest, is_marked, mark_tile, print_tile,
+  shows_ground, shows_mark, shows_print, tracker, trail_tile, truth_text, unseen,
+}
 import ./walk { Walk }
-import ./wood { Ground }
-
-pub data Tile { text: Text, style: Style }
-
-const unseen = "░░"
-const bare = "  "
-const fog = Tile { text: unseen, style: Style { color: palette.mist, background: palette.dusk } }
 
 // The share of squares that have a flake over them at any moment.
 const flake_density = 0.02
@@ -45,28 +41,6 @@ expect first_shown(0, 20, 30) == 0
 
 expect first_shown(29, 40, 30) == -5
 
-spec fn is_marked(morning: Walk, square: Square) -> Bool {
-  morning.marks.get(:startled) == square or morning.marks.get(:sleeping) == square
-}
-
-spec fn shows_mark(tile: Tile, morning: Walk, square: Square) -> Bool {
-  any question: Question {
-    morning.marks.get(question) == square and tile.text == mark_text(question)
-  }
-}
-
-spec fn is_latest(step: Step, others: [Step]) -> Bool {
-  every other in others { other.time <= step.time }
-}
-
-spec fn shows_print(tile: Tile, step: Step, covers_others: Bool) -> Bool {
-  tile == print_tile(step, covers_others, tile.style.background)
-}
-
-spec fn shows_ground(tile: Tile, lying: Snow, square: Square, now: Time) -> Bool {
-  tile == ground_tile(lying.wood.ground(square), lying.surface(square, now), tile.style.background)
-}
-
 // Returns this square as the tracker knows it.
 pub fn known_tile(morning: Walk, square: Square) -> Tile {
   // Unless she or a mark is on it, a square shows the latest print that she noted there. With no
@@ -78,7 +52,7 @@ pub fn known_tile(morning: Walk, square: Square) -> Tile {
       shows_ground(result, truth, square, morning.now)
     } else {
       any step in noted {
-        is_latest(step, noted) and shows_print(result, step, noted.size > 1)
+        is_latest(step, noted) and shows_print(result, step, :by_species, noted.size > 1)
       }
     }
   }
@@ -95,14 +69,17 @@ pub fn known_tile(morning: Walk, square: Square) -> Tile {
 
   background = light_on(morning, square)
   notes = morning.noted(square)
-  if notes.last() is some(top) { return print_tile(top, notes.size > 1, background) }
+  if notes.last() is some(top) {
+    return print_tile(top, :by_species, notes.size > 1, background)
+  }
+
   ground_tile(morning.mystery.night.snow.wood.ground(square), morning.surface(square), background)
 }
 
 // Returns her or a mark, if either is on this square.
 fn covering_tile(morning: Walk, square: Square) -> Tile? {
   if square != morning.at { return mark_tile(morning, square) }
-  Tile { text: "@ ", style: Style { color: palette.ink, background: palette.tracker, bold: true } }
+  tracker
 }
 
 fn light_on(morning: Walk, square: Square) -> Color {
@@ -141,8 +118,7 @@ fn page_tile(morning: Walk, page: Species, square: Square) -> Tile {
     result == ground_tile(truth.wood.ground(square), :filled, result.style.background)
   } else {
     any step in of_page {
-      is_latest(step, of_page)
-        and result == stride_tile(step, of_page.size > 1, result.style.background)
+      is_latest(step, of_page) and shows_print(result, step, :by_stride, of_page.size > 1)
     }
   }
 
@@ -152,31 +128,19 @@ fn page_tile(morning: Walk, page: Species, square: Square) -> Tile {
   background = light_on(morning, square)
   note = morning.note(square) else return ground_tile(ground, morning.surface(square), background)
   prints = note.prints.filter(step => step.animal.species == page)
-  if prints.last() is some(latest) { return stride_tile(latest, prints.size > 1, background) }
-  ground_tile(ground, :filled, background)
-}
-
-// On a page, a print is its stride's letter and its heading. A capital says that the note has more
-// prints of the same species.
-fn stride_tile(latest: Step, has_others: Bool, background: Color) -> Tile {
-  initial = stride_letter(latest.motive.gait)
-  Tile {
-    text: "{if has_others { initial.upper_ascii() } else { initial }}{latest.heading.arrow}",
-    style: Style { color: palette.of_species(latest.animal.species), background, bold: true },
+  if prints.last() is some(latest) {
+    return print_tile(latest, :by_stride, prints.size > 1, background)
   }
+
+  ground_tile(ground, :filled, background)
 }
 
 // A page can't tell when a step was taken, or why, or which hare took it.
 pub proof fn pages_give_nothing_away(one: Step, other: Step, has_others: Bool, background: Color) {
   require one.animal.species == other.animal.species
   require one.heading == other.heading, one.motive.gait == other.motive.gait
-  claim stride_tile(one, has_others, background) == stride_tile(other, has_others, background)
-}
-
-table stride_letter(gait: Gait) -> Str {
-  :creep => "c"
-  :walk  => "w"
-  :run   => "r"
+  claim print_tile(one, :by_stride, has_others, background)
+    == print_tile(other, :by_stride, has_others, background)
 }
 
 // Adds any flake that's passing this square. Each beat they fall a row, and every other beat the
@@ -236,72 +200,4 @@ pub fn true_tile(morning: Walk, scene: Scene, square: Square) -> Tile {
   )
 
   trail_tile(top)
-}
-
-fn animal_tile(latest: Step) -> Tile {
-  species = latest.animal.species
-  badge("{letter(species).upper_ascii()}{latest.heading.arrow}", palette.of_species(species))
-}
-
-// In the replay only the fox's prints have headings, so that they stand out.
-fn trail_tile(top: Step) -> Tile {
-  background = palette.lit_snow
-  if top.animal is :fox { return print_tile(top, false, background) }
-  Tile { text: "• ", style: Style { color: palette.of_species(top.animal.species), background } }
-}
-
-pub table mark_text(question: Question) -> Str {
-  :startled => "s?"
-  :sleeping => "z?"
-}
-
-pub table truth_text(question: Question) -> Str {
-  :startled => "!!"
-  :sleeping => "zZ"
-}
-
-fn mark_tile(morning: Walk, square: Square) -> Tile? {
-  question = try Question.all.first_where(asked => morning.marks.get(asked) == square)
-  badge(mark_text(question), palette.mark)
-}
-
-// It's in reverse video so that it stands out without color too.
-fn badge(text: Str, color: Color) -> Tile {
-  Tile { text, style: Style { color, background: palette.lit_snow, bold: true, reverse: true } }
-}
-
-// A print is its species' letter and its heading. A capital says that others lie under it.
-fn print_tile(top: Step, covers_others: Bool, background: Color) -> Tile {
-  species = top.animal.species
-  text = "{if covers_others { letter(species).upper_ascii() } else { letter(species) }}{top.heading.arrow}"
-  Tile { text, style: Style { color: palette.of_species(species), background, bold: true } }
-}
-
-table letter(species: Species) -> Str {
-  :fox  => "f"
-  :hare => "h"
-  :deer => "d"
-}
-
-fn ground_tile(ground: Ground, surface: Clarity, background: Color) -> Tile {
-  (text, color) = match ground {
-    :snow => dent(surface)
-    :ice => ("~ ", palette.ripple)
-    :brambles => ("##", palette.brambles)
-    :pine => ("▟▙", palette.pine)
-    :birch => ("▐▌", palette.birch)
-  }
-
-  Tile {
-    text,
-    style: Style { color, background: if ground is :ice { palette.ice } else { background } },
-  }
-}
-
-// From standing height, one animal's print looks like another's.
-table dent(surface: Clarity) -> (Str, Color) {
-  :crisp or :softened => ("• ", palette.deep_dent)
-  :blurred            => ("• ", palette.shallow_dent)
-  :dent               => ("· ", palette.shallow_dent)
-  :filled             => (bare, palette.shallow_dent)
 }

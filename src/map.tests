@@ -4,7 +4,9 @@ import ./mystery { Mystery }
 import ./plain
 import ./replay { Replay }
 import ./routes { route }
-import ./steps { Animal, hour, minute }
+import ./snow { Clarity }
+import ./steps { Animal, Time, hour, minute }
+import ./wood { Ground }
 
 // Returns the two characters of each square, as `draw` puts them in a frame that fits the wood.
 fn drawn(tile_of: fn(Square) -> Tile) -> Map<Square, Text> {
@@ -166,8 +168,12 @@ test "no print, dent, tree or mark vanishes into its background on a terminal wi
     }
 
     for step in steps {
-      tiles.extend([print_tile(step, false, background), trail_tile(step), animal_tile(step)])
-      tiles.push(stride_tile(step, false, background))
+      tiles.extend([
+        print_tile(step, :by_species, false, background),
+        trail_tile(step),
+        animal_tile(step),
+      ])
+      tiles.push(print_tile(step, :by_stride, false, background))
     }
   }
 

@@ -12,6 +12,7 @@ import ./screen_parts {
   verdict,
 }
 import ./steps { clock, hour, minute }
+import ./tiles { Tile }
 import ./wood
 
 // The map, and the line under it.
@@ -19,7 +20,7 @@ import ./wood
 // The screen has room for the whole wood, so each row of it is a line, below the title.
 const roomy_screen = (2 * grid.width + panel_columns, grid.height + 3)
 
-fn shows_wood(screen: Str, tile_of: fn(Square) -> map.Tile) -> Bool {
+fn shows_wood(screen: Str, tile_of: fn(Square) -> Tile) -> Bool {
   lines = screen.lines()
   for y in 0..grid.height {
     texts = List.filled_by(grid.width, x => {

@@ -3,12 +3,12 @@ import extra/term_ui as ui
 import extra/tui { Run, Style }
 import ./close_up
 import ./grid { Square }
-import ./map
 import ./night
 import ./palette
 import ./questions { Question }
 import ./snow
 import ./steps { Step, Time, clock }
+import ./tiles
 import ./walk { Walk }
 
 const picture_rows = 9
@@ -56,7 +56,7 @@ pub fn show_note(morning: Walk, square: Square, is_handed_in: Bool) {
 fn marks_view(morning: Walk) {
   for question in Question.all {
     ui.label(
-      "{map.mark_text(question)} {question.name.pad_end(9)} {if morning.marks.has(question) { "marked" } else { "not marked" }}",
+      "{tiles.mark_text(question)} {question.name.pad_end(9)} {if morning.marks.has(question) { "marked" } else { "not marked" }}",
       style: Style { dim: not morning.marks.has(question) },
     )
   }

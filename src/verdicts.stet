@@ -1,11 +1,11 @@
 // The panel beside the map during the replay. Each answer appears as the replay reaches it.
 import extra/term_ui as ui
 import extra/tui { Style }
-import ./map
 import ./night
 import ./questions { Question, Verdict }
 import ./replay { Replay }
 import ./steps { clock, minute }
+import ./tiles
 import ./walk { Walk }
 
 const dim = Style { dim: true }
@@ -21,7 +21,10 @@ pub fn show(morning: Walk, playback: Replay) {
 
 fn answer(morning: Walk, playback: Replay, question: Question) {
   ui.label(question.text, style: Style { bold: true })
-  ui.label("{map.mark_text(question)} your mark  {map.truth_text(question)} the truth", style: dim)
+  ui.label(
+    "{tiles.mark_text(question)} your mark  {tiles.truth_text(question)} the truth",
+    style: dim,
+  )
   event = morning.mystery.event(question)
   if not playback.has_shown(event) { return ui.text("Watch…\n ", style: dim) }
 
