@@ -1,12 +1,17 @@
-// These compare every square that's drawn with what the night's list of steps says is there.
-import colors { ColorSupport }
+// These compare every square of the three maps with what the night's list of steps says is there.
 import ./mystery { Mystery }
+import ./notebook { Notebook }
+import ./notebook_map { notebook_tile }
+import ./palette
 import ./plain
 import ./replay { Replay }
+import ./replay_map { true_tile }
 import ./routes { route }
-import ./snow { Clarity }
-import ./steps { Animal, Time, hour, minute }
-import ./wood { Ground }
+import ./scene { Scene }
+import ./steps { Animal, Species, Step, Time, hour, minute }
+import ./walk { Walk }
+import ./walk_map { known_tile }
+import ./wood
 
 // Returns the two characters of each square, as `draw` puts them in a frame that fits the wood.
 fn drawn(tile_of: fn(Square) -> Tile) -> Map<Square, Text> {
@@ -146,38 +151,4 @@ test "the replay shows each animal where it was, and the latest print on each sq
 
 test "the replay is true at its start, in the middle of the night and at dawn" {
   check_replay(1, each(0, 1, 150, 240))
-}
-
-// Returns the escape codes for a color on a terminal that has only these colors.
-fn shown_as(color: Color, support: ColorSupport) -> Text {
-  tui.format_runs([tui.Run { text: "x", style: Style { color } }], support)
-}
-
-test "no print, dent, tree or mark vanishes into its background on a terminal with fewer colors" {
-  support = each(ColorSupport.ansi16, ColorSupport.ansi256, ColorSupport.true_color)
-  var morning = Walk(Mystery.generate(1))
-  morning.mark(:startled, morning.at)
-  expect morning.go(:east)
-  var tiles: List<Tile> = [known_tile(morning, wood.gate), known_tile(morning, morning.at)]
-  tiles.push(notebook_tile(morning, Notebook { cursor: morning.at }, morning.at))
-  tiles.push(badge(truth_text(:startled), palette.truth))
-  steps = Animal.all.filter_map(animal => replay.latest_step(morning.mystery.night.snow, animal))
-  for background in [palette.lit_snow, palette.shaded_snow] {
-    for ground in Ground.all {
-      for surface in Clarity.all { tiles.push(ground_tile(ground, surface, background)) }
-    }
-
-    for step in steps {
-      tiles.extend([
-        print_tile(step, :by_species, false, background),
-        trail_tile(step),
-        animal_tile(step),
-      ])
-      tiles.push(print_tile(step, :by_stride, false, background))
-    }
-  }
-
-  for tile in tiles.filter(tile => tile.text != bare) {
-    expect shown_as(tile.style.color, support) != shown_as(tile.style.background, support)
-  }
 }

@@ -2,10 +2,10 @@
 import extra/tui
 import ./app { App }
 import ./grid { Square }
-import ./map
 import ./player { Player, to_the_crossing }
 import ./questions { Question }
 import ./replay { Replay }
+import ./replay_map { true_tile }
 import ./scene { Scene }
 import ./screen_parts {
   key_hints, message, note_heading, panel, panel_columns, read_note, summary_text, title, top_row,
@@ -41,7 +41,7 @@ test "the replay on the screen is her night, at the time in its title" {
     playback.seek(playback.now + 57 * minute)
     scene = Scene(player.app.walk, playback)
     expect screen.contains("paused  {clock(playback.now)}")
-    expect shows_wood(screen, square => map.true_tile(player.app.walk, scene, square))
+    expect shows_wood(screen, square => true_tile(player.app.walk, scene, square))
 
     past = player.app.walk.mystery.night.events.filter(event => event.time < playback.now)
     latest = past.max_by(event => event.time) else panic("something has happened")

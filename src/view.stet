@@ -7,12 +7,15 @@ import ./guide
 import ./map
 import ./night
 import ./notebook { Notebook }
+import ./notebook_map
 import ./questions { Question }
 import ./replay { Replay }
+import ./replay_map
 import ./scene { Scene }
 import ./sidebar
 import ./steps { Species, Time, clock, minute }
 import ./verdicts
+import ./walk_map
 
 const move_keys: List<(Key, Heading)> = [
   (:up, :north),
@@ -86,7 +89,7 @@ fn walk_screen(app: App) {
   title_bar(app.seed, if morning.is_kneeling { "kneeling" } else { "walking" }, morning.now)
   map_and_panel(
     (edit frame) => map.draw(edit frame, morning.at, square => {
-      map.with_flake(map.known_tile(morning, square), square, beat)
+      walk_map.with_flake(walk_map.known_tile(morning, square), square, beat)
     }),
     () => sidebar.show(morning),
   )
@@ -125,7 +128,7 @@ fn notebook_screen(app: App, book: Notebook) {
     (edit frame) => map.draw(
       edit frame,
       book.cursor,
-      square => map.notebook_tile(morning, book, square),
+      square => notebook_map.notebook_tile(morning, book, square),
     ),
     () => sidebar.show_note(morning, book.cursor, is_handed_in),
   )
@@ -165,7 +168,7 @@ fn replay_screen(app: App, playback: Replay) {
     (edit frame) => map.draw(
       edit frame,
       scene.focus(morning),
-      square => map.true_tile(morning, scene, square),
+      square => replay_map.true_tile(morning, scene, square),
     ),
     () => verdicts.show(morning, playback),
   )

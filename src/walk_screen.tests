@@ -1,6 +1,5 @@
 // The walk's screen.
 import ./grid { Square }
-import ./map
 import ./mystery { Lateness, Mystery }
 import ./plain
 import ./player { Player, to_the_crossing }
@@ -9,6 +8,7 @@ import ./screen_parts {
   shows_close_up, summary_text, underfoot_text, words_of,
 }
 import ./steps { clock, hour, minute }
+import ./walk_map { known_tile }
 import ./wood
 
 // The map, and moving and marking on it.
@@ -111,7 +111,7 @@ test "the panel goes by the snow as it is now, and the map by her note" {
 
   note = "d{print.heading.arrow}"
   expect player.press("l").contains("{note}@")
-  expect map.known_tile(player.app.walk, square).text == note
+  expect known_tile(player.app.walk, square).text == note
 }
 
 test "as any print fills, the panel says what's underfoot and the legend has its sign" (
