@@ -33,13 +33,13 @@ pub spec fn shows_clues(night: Night, question: Question, event: Event, now: Tim
 }
 
 // Whether the fox's last step before the event was a walking one onto its square, and can be read.
-pub spec fn shows_walk_up_to(lying: Snow, event: Event, now: Time) -> Bool {
-  any step in lying.steps {
+pub spec fn shows_walk_up_to(snow: Snow, event: Event, now: Time) -> Bool {
+  any step in snow.steps {
     step.time < event.time
       and step.to == event.place
       and step.motive.gait is :walk
-      and is_fox_print(lying, step, now)
-      and every other in lying.steps {
+      and is_fox_print(snow, step, now)
+      and every other in snow.steps {
         if other.animal is :fox and other.time < event.time { other.time <= step.time }
       }
   }
@@ -66,59 +66,57 @@ pub spec fn is_evidence(
   is_its_print and is_fox_print(night.snow, step, now)
 }
 
-pub spec fn is_fox_print(lying: Snow, step: Step, now: Time) -> Bool {
-  step.animal is :fox and lying.readable(step.to, now).has(step)
+pub spec fn is_fox_print(snow: Snow, step: Step, now: Time) -> Bool {
+  step.animal is :fox and snow.readable(step.to, now).has(step)
 }
 
 // Wherever she can read a bound of a chase, she can read some of the creeping that led to it.
-spec fn every_chase_shows_creeping(lying: Snow, now: Time) -> Bool {
-  every at, bound in lying.steps {
-    if bound.motive is :chasing and is_fox_print(lying, bound, now) {
-      hunt_shows_creeping(lying, at, now)
+spec fn every_chase_shows_creeping(snow: Snow, now: Time) -> Bool {
+  every at, bound in snow.steps {
+    if bound.motive is :chasing and is_fox_print(snow, bound, now) {
+      hunt_shows_creeping(snow, at, now)
     }
   }
 }
 
 // Whether one of the first `end` steps is a creep that can be read, since which the fox has only
 // hunted. An earlier stalk doesn't count, since the fox walks between hunts.
-spec fn hunt_shows_creeping(lying: Snow, end: Int, now: Time) -> Bool {
-  any at, creep in lying.steps {
+spec fn hunt_shows_creeping(snow: Snow, end: Int, now: Time) -> Bool {
+  any at, creep in snow.steps {
     at < end
       and creep.motive is :stalking
-      and is_fox_print(lying, creep, now)
-      and every later, step in lying.steps {
+      and is_fox_print(snow, creep, now)
+      and every later, step in snow.steps {
         if at < later < end and step.animal is :fox { step.motive is :stalking | :chasing }
       }
   }
 }
 
 // No chase that's more than two squares from the fright seems to have broken out of a walk.
-pub spec fn no_chase_mimics_fright(lying: Snow, fright: Event, now: Time) -> Bool {
-  every at, bound in lying.steps {
-    if bound.motive is :chasing
-        and not is_mid_chase(lying, at)
-        and is_fox_print(lying, bound, now) {
+pub spec fn no_chase_mimics_fright(snow: Snow, fright: Event, now: Time) -> Bool {
+  every at, bound in snow.steps {
+    if bound.motive is :chasing and not is_mid_chase(snow, at) and is_fox_print(snow, bound, now) {
       grid.is_within(bound.from, fright.place, 2)
-        or shows_gait(lying, bound.from, :creep, now)
-        or not shows_gait(lying, bound.from, :walk, now)
+        or shows_gait(snow, bound.from, :creep, now)
+        or not shows_gait(snow, bound.from, :walk, now)
     }
   }
 }
 
 // Whether the fox's last step among the first `end` is a bound of a chase.
-spec fn is_mid_chase(lying: Snow, end: Int) -> Bool {
-  any at, bound in lying.steps {
+spec fn is_mid_chase(snow: Snow, end: Int) -> Bool {
+  any at, bound in snow.steps {
     at < end
       and bound.animal is :fox
       and bound.motive is :chasing
-      and every later, step in lying.steps {
+      and every later, step in snow.steps {
         if at < later < end { step.animal is not :fox }
       }
   }
 }
 
-spec fn shows_gait(lying: Snow, square: Square, gait: Gait, now: Time) -> Bool {
-  any step in lying.readable(square, now) { step.animal is :fox and step.motive.gait == gait }
+spec fn shows_gait(snow: Snow, square: Square, gait: Gait, now: Time) -> Bool {
+  any step in snow.readable(square, now) { step.animal is :fox and step.motive.gait == gait }
 }
 
 // The answers' prints have to last this long after she sets out, so that she can get to them.
@@ -161,28 +159,28 @@ fn is_left_by(step: Step, question: Question, event: Event) -> Bool {
   }
 }
 
-fn can_read_walk_up_to(lying: Snow, event: Event, now: Time) -> Bool {
-  claim result == shows_walk_up_to(lying, event, now)
+fn can_read_walk_up_to(snow: Snow, event: Event, now: Time) -> Bool {
+  claim result == shows_walk_up_to(snow, event, now)
 
   arrival =
-    lying.steps.last_where(step => step.animal is :fox and step.time < event.time) else return false
-  arrival.to == event.place and arrival.motive.gait is :walk and can_read(lying, arrival, now)
+    snow.steps.last_where(step => step.animal is :fox and step.time < event.time) else return false
+  arrival.to == event.place and arrival.motive.gait is :walk and can_read(snow, arrival, now)
 }
 
-fn can_read(lying: Snow, step: Step, now: Time) -> Bool { lying.readable(step.to, now).has(step) }
+fn can_read(snow: Snow, step: Step, now: Time) -> Bool { snow.readable(step.to, now).has(step) }
 
 // Follows the fox's trail, looking for a chase that can be read though none of its stalk can.
-fn has_chase_without_creeping(lying: Snow, now: Time) -> Bool {
-  claim result == not every_chase_shows_creeping(lying, now)
+fn has_chase_without_creeping(snow: Snow, now: Time) -> Bool {
+  claim result == not every_chase_shows_creeping(snow, now)
 
   var has_read_creeping = false
-  for at, step in lying.steps {
-    invariant has_read_creeping == hunt_shows_creeping(lying, at, now)
+  for at, step in snow.steps {
+    invariant has_read_creeping == hunt_shows_creeping(snow, at, now)
 
     if step.animal is not :fox { continue }
     match step.motive {
-      :stalking => if can_read(lying, step, now) { has_read_creeping = true }
-      :chasing => if not has_read_creeping and can_read(lying, step, now) { return true }
+      :stalking => if can_read(snow, step, now) { has_read_creeping = true }
+      :chasing => if not has_read_creeping and can_read(snow, step, now) { return true }
       :roaming | :fleeing | :going_to_bed => has_read_creeping = false
     }
   }
@@ -192,26 +190,26 @@ fn has_chase_without_creeping(lying: Snow, now: Time) -> Bool {
 
 // Follows the fox's trail, looking for a chase that seems to break out of a walk, too far from the
 // fright for a mark there to find it.
-fn has_chase_mimicking_fright(lying: Snow, fright: Event, now: Time) -> Bool {
-  claim result == not no_chase_mimics_fright(lying, fright, now)
+fn has_chase_mimicking_fright(snow: Snow, fright: Event, now: Time) -> Bool {
+  claim result == not no_chase_mimics_fright(snow, fright, now)
 
   var was_chasing = false
-  for at, step in lying.steps {
-    invariant was_chasing == is_mid_chase(lying, at)
+  for at, step in snow.steps {
+    invariant was_chasing == is_mid_chase(snow, at)
 
     if step.animal is not :fox { continue }
     is_first_bound = step.motive is :chasing and not was_chasing
     is_far = step.from.distance(fright.place) > found_within
-    if is_first_bound and is_far and looks_startled(lying, step, now) { return true }
+    if is_first_bound and is_far and looks_startled(snow, step, now) { return true }
     was_chasing = step.motive is :chasing
   }
 
   false
 }
 
-fn looks_startled(lying: Snow, bound: Step, now: Time) -> Bool {
-  pile = lying.readable(bound.from, now)
-  can_read(lying, bound, now)
+fn looks_startled(snow: Snow, bound: Step, now: Time) -> Bool {
+  pile = snow.readable(bound.from, now)
+  can_read(snow, bound, now)
     and pile.any(step => step.animal is :fox and step.motive.gait is :walk)
     and not pile.any(step => step.animal is :fox and step.motive.gait is :creep)
 }

@@ -44,8 +44,8 @@ pub type Fox {
   was_startled: Bool = false,
 }
 
-pub fn Fox.new(edit world: World, start: Square, bed: Square) -> Fox {
-  Fox { body: Body(:fox, start), bed, plan: :prowling(next_stop(edit world, start)) }
+pub fn Fox.new(edit world: World, at: Square, bed: Square) -> Fox {
+  Fox { body: Body(:fox, at), bed, plan: :prowling(next_stop(edit world, at)) }
 }
 
 // Lives one minute.

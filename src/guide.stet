@@ -65,7 +65,7 @@ fn stride_table() {
 
     name = Run {
       text: species.name.pad_end(8),
-      style: Style { color: palette.of_species_on_page(species), bold: true },
+      style: Style { color: palette.of_species_in_text(species), bold: true },
     }
 
     ui.styled_text([name, Run { text: strides.join("") }])

@@ -27,9 +27,9 @@ fn runs_from(trail: [Step], motive: Motive, gait: Gait) -> Bool {
 
 // A thicket is two squares by two, and far from the others.
 fn entered_its_bed_last(solved: Mystery, trail: [Step]) -> Bool {
-  map = solved.night.snow.wood
+  wood = solved.night.snow.wood
   trail.last_where(
-    step => map.ground(step.from) is not :brambles and map.ground(step.to) is :brambles
+    step => wood.ground(step.from) is not :brambles and wood.ground(step.to) is :brambles
   ) is some(entry) and entry.to.distance(solved.event(:sleeping).place) <= 1
 }
 

@@ -38,13 +38,13 @@ test "her map shows the latest print of each note, and elsewhere the snow as it 
   seed: u64,
 ) {
   var morning = Walk(Mystery.generate(seed)), notes = Map<Square, List<Step>>()
-  truth = copy morning.mystery.night
-  piles = grid.all_squares().filter(square => plain.readable(truth, square, 9 * hour).size > 1)
+  night = copy morning.mystery.night
+  piles = grid.all_squares().filter(square => plain.readable(night, square, 9 * hour).size > 1)
   for stop in [morning.at] + copy piles.first_items(6) {
     morning.go_to(stop)
     morning.kneel_or_stand()
     for square in stop.around(1).filter(near => not notes.has(near)) {
-      notes[square] = plain.readable(truth, square, morning.now)
+      notes[square] = plain.readable(night, square, morning.now)
     }
 
     morning.kneel_or_stand()
@@ -65,7 +65,7 @@ test "her map shows the latest print of each note, and elsewhere the snow as it 
       expect style.color == palette.of_species(latest.animal.species)
       expect (style.background == palette.lit_snow) == morning.can_see(square)
     } else {
-      expect text == plain.ground_text(truth, square, morning.now)
+      expect text == plain.ground_text(night, square, morning.now)
     }
   }
 }
@@ -77,8 +77,8 @@ test "each page shows its species' latest print in each note, however much snow 
   hours_waited: Hours,
 ) {
   var morning = Walk(Mystery.generate(seed)), noted_at = Map<Square, Time>()
-  truth = copy morning.mystery.night
-  piles = grid.all_squares().filter(square => plain.readable(truth, square, 7 * hour).size > 1)
+  night = copy morning.mystery.night
+  piles = grid.all_squares().filter(square => plain.readable(night, square, 7 * hour).size > 1)
   for stop in piles.first_items(12) {
     morning.go_to(stop)
     morning.kneel_or_stand()
@@ -94,9 +94,9 @@ test "each page shows its species' latest print in each note, however much snow 
       expect notebook_tile(morning, book, square).style.reverse == (square == book.cursor)
       expect text
         == if noted_at.get(square) is some(time) {
-          plain.page_text(truth, page, square, time)
+          plain.page_text(night, page, square, time)
         } else if morning.has_seen(square) {
-          plain.ground_text(truth, square, morning.now)
+          plain.ground_text(night, square, morning.now)
         } else {
           "░░"
         }
@@ -116,14 +116,14 @@ fn check_replay(seed: u64, minutes: Minutes) {
   playback.seek(now)
 
   // Each of these covers those before it. If animals share a square, the fox is the one drawn.
-  truth = morning.mystery.night
+  night = morning.mystery.night
   var badges = Map.of_pairs([(wood.gate, Text("s?")), (morning.at, Text("z?"))])
   for animal in Animal.all {
-    trail = truth.snow.steps.filter(step => step.animal == animal and step.time < now)
+    trail = night.snow.steps.filter(step => step.animal == animal and step.time < now)
     if trail.max_by(step => step.time) is some(step) { badges[step.to] = print_text(step, true) }
   }
 
-  for event in reverse truth.events {
+  for event in reverse night.events {
     if event.time >= now { continue }
     if event.happening is :fell_asleep { badges[event.place] = "zZ" }
     if event.happening is :startled_by_deer | :startled_by_snow { badges[event.place] = "!!" }
@@ -133,11 +133,11 @@ fn check_replay(seed: u64, minutes: Minutes) {
   for square, text in drawn(square => true_tile(morning, scene, square)) {
     if badges.get(square) is some(expected) {
       expect text == expected
-    } else if plain.readable(truth, square, now).max_by(step => step.time) is some(top) {
+    } else if plain.readable(night, square, now).max_by(step => step.time) is some(top) {
       expect text == if top.animal is :fox { print_text(top, false) } else { "• " }
       expect true_tile(morning, scene, square).style.color == palette.of_species(top.animal.species)
     } else {
-      expect text == plain.ground_text(truth, square, now)
+      expect text == plain.ground_text(night, square, now)
     }
   }
 }

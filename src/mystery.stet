@@ -87,26 +87,26 @@ pub fn Mystery.event(self, question: Question) -> Event {
 pub proof fn evidence_is_in_reach(mystery: Mystery, question: Question, start: Start, now: Time) {
   require mystery.is_fair_at(start), start <= now <= start + 77 * 6 + 30
 
-  spec truth = mystery.night
-  claim any step in truth.snow.steps {
-    is_evidence(truth, question, mystery.event(question), step, now)
-      and truth.snow.wood.is_in_reach(step.to, 77)
+  spec night = mystery.night
+  claim any step in night.snow.steps {
+    is_evidence(night, question, mystery.event(question), step, now)
+      and night.snow.wood.is_in_reach(step.to, 77)
   }
 
-  claim shows_walk_up_to(truth.snow, mystery.event(:startled), now)
-    and truth.snow.wood.is_in_reach(mystery.event(:startled).place, 77)
+  claim shows_walk_up_to(night.snow, mystery.event(:startled), now)
+    and night.snow.wood.is_in_reach(mystery.event(:startled).place, 77)
 
-  prove every step in truth.snow.steps {
-    if is_fox_print(truth.snow, step, start + ten_minutes) {
-      is_fox_print(truth.snow, step, now) and truth.snow.wood.ground(step.to) is :snow
+  prove every step in night.snow.steps {
+    if is_fox_print(night.snow, step, start + ten_minutes) {
+      is_fox_print(night.snow, step, now) and night.snow.wood.ground(step.to) is :snow
     }
   } by {
-    snow.prints_never_return(truth.snow, step.to, now, start + ten_minutes)
+    snow.prints_never_return(night.snow, step.to, now, start + ten_minutes)
   }
 
   prove every square: Square {
-    if truth.snow.wood.ground(square) is :snow { truth.snow.wood.is_in_reach(square, 77) }
+    if night.snow.wood.ground(square) is :snow { night.snow.wood.is_in_reach(square, 77) }
   } by {
-    wood.every_open_square_is_in_reach(truth.snow.wood, square, 77)
+    wood.every_open_square_is_in_reach(night.snow.wood, square, 77)
   }
 }

@@ -37,15 +37,15 @@ test "a chase whose creeping was on ice, or is trampled, isn't left to pass for 
 
 test "a chase needs no creeping if it can't be read itself, and otherwise any one print of it" {
   mystery = Mystery.generate(42)
-  truth = mystery.night
-  hunts = plain.hunts(truth)
+  night = mystery.night
+  hunts = plain.hunts(night)
   lost = hunts.first_where(hunt => clock(hunt.sprang) == "3:22") else panic("none")
-  expect not (lost.creeps + lost.bounds).any(step => plain.can_read_at_seven(truth, step))
+  expect not (lost.creeps + lost.bounds).any(step => plain.can_read_at_seven(night, step))
 
   worn = hunts.first_where(hunt => clock(hunt.sprang) == "4:51") else panic("none")
-  expect worn.bounds.any(step => plain.can_read_at_seven(truth, step))
+  expect worn.bounds.any(step => plain.can_read_at_seven(night, step))
   expect worn.creeps.last()?.to == Square { x: 39, y: 9 }
-  expect worn.creeps.last_items(4).map(step => plain.can_read_at_seven(truth, step))
+  expect worn.creeps.last_items(4).map(step => plain.can_read_at_seven(night, step))
     == [true, true, true, false]
 
   fright = mystery.event(:startled)
@@ -58,13 +58,13 @@ test "a fright whose walking print is trampled isn't asked about" {
 }
 
 test "a chase that springs from walking prints, far from the fright, isn't left to pass for it" {
-  truth = Mystery.generate(5177).night
+  night = Mystery.generate(5177).night
   decoy = Square { x: 7, y: 25 }
-  expect not truth.snow.steps.any(step => {
-    step.motive is :chasing and step.from == decoy and plain.can_read_at_seven(truth, step)
+  expect not night.snow.steps.any(step => {
+    step.motive is :chasing and step.from == decoy and plain.can_read_at_seven(night, step)
   })
 
-  expect plain.is_fair(truth)
+  expect plain.is_fair(night)
 }
 
 // Returns the first of this wood's nights that passes the test.
@@ -145,20 +145,20 @@ fn starts(seed: u64, asked: [Lateness]) -> List<Text> {
 }
 
 test "she sets out over ten minutes before the fright's walking print fills, ahead of its bound" {
-  truth = Mystery.generate(0).night
-  expect plain.fright_shows_walking(truth, dawn + 67 * minute)
-  expect plain.answers_left_prints(truth, dawn + 68 * minute)
-  expect not plain.fright_shows_walking(truth, dawn + 68 * minute)
-  expect not plain.answers_left_prints(truth, dawn + 69 * minute)
+  night = Mystery.generate(0).night
+  expect plain.fright_shows_walking(night, dawn + 67 * minute)
+  expect plain.answers_left_prints(night, dawn + 68 * minute)
+  expect not plain.fright_shows_walking(night, dawn + 68 * minute)
+  expect not plain.answers_left_prints(night, dawn + 69 * minute)
   expect starts(0, [56, 57, 58, 59, 90]) == ["7:56", "7:57", "7:57", "7:57", "7:57"]
 }
 
 test "a chase is judged as she sets out, and the fright ten minutes later" {
-  truth = Mystery.generate(1).night
-  expect plain.fright_shows_walking(truth, dawn + 59 * minute)
-  expect not plain.fright_shows_walking(truth, dawn + 60 * minute)
+  night = Mystery.generate(1).night
+  expect plain.fright_shows_walking(night, dawn + 59 * minute)
+  expect not plain.fright_shows_walking(night, dawn + 60 * minute)
   for late in 47..=49 {
-    expect not plain.chases_show_creeping(truth, dawn + late * minute)
+    expect not plain.chases_show_creeping(night, dawn + late * minute)
   }
 
   expect starts(1, [46, 49, 59, 60, 61, 90]).all(start => start == "7:46")
@@ -170,8 +170,8 @@ test "she doesn't set out while a chase has outlasted its creeping, but may once
 }
 
 test "a night is kept though the deer isn't home by seven" {
-  truth = Mystery.generate(15).night
-  expect truth.snow.steps.last_where(step => step.animal is :deer)?.to == Square { x: 33, y: 1 }
+  night = Mystery.generate(15).night
+  expect night.snow.steps.last_where(step => step.animal is :deer)?.to == Square { x: 33, y: 1 }
 }
 
 test "a mark beside the fox's thicket finds it, and a mark beside another doesn't" (seed: u64) {

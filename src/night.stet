@@ -9,7 +9,7 @@ import ./snow { Snow }
 import ./steps { Animal, hour, minute }
 import ./wood { Wood }
 
-pub const start = 3 * hour
+pub const beginning = 3 * hour
 pub const dawn = 7 * hour
 
 // Within each minute the animals take turns, this many seconds apart, so no two steps tie.
@@ -26,9 +26,9 @@ pub fn Night.live(edit rng: Rng) -> Night {
   var grazers = List.filled_by(hares.size, index => Grazer(hares[index], homes[index]))
   grazers.push(Grazer(:deer, edge_square(edit rng)))
 
-  var world = World { snow: Snow(wood), rng: random.new(rng.next()), now: start }
+  var world = World { snow: Snow(wood), rng: random.new(rng.next()), now: beginning }
   var fox = Fox(edit world, edge_square(edit rng), bed: homes[hares.size])
-  for time in start..dawn by minute {
+  for time in beginning..dawn by minute {
     world.now = time
     for edit grazer in grazers {
       if fox.alarms(grazer.body) { grazer.alarm(fox.body.at) }

@@ -16,7 +16,7 @@ test "each step starts where the last one ended, and goes as far as its gait say
     for index, step in trail {
       expect step.from.moved(step.heading, step.motive.gait.squares) == step.to
       expect index == 0 or step.from == trail[index - 1].to
-      expect start <= step.time < dawn
+      expect beginning <= step.time < dawn
     }
   }
 }

@@ -32,14 +32,14 @@ pub fn notebook_tile(morning: Walk, book: Notebook, square: Square) -> Tile {
 fn page_tile(morning: Walk, page: Species, square: Square) -> Tile {
   // A noted square shows the latest print of this species in its note, or else ground with no dent.
   // The snow as it is now shows only where she has no note.
-  spec truth = morning.mystery.night.snow
+  spec snow = morning.mystery.night.snow
   spec of_page = morning.noted(square).filter(step => step.animal.species == page)
   claim if not morning.has_seen(square) {
     result == Tile { text: "░░", style: Style { color: palette.mist, background: palette.dusk } }
   } else if morning.note(square) is none {
-    shows_ground(result, truth, square, morning.now)
+    shows_ground(result, snow, square, morning.now)
   } else if of_page.is_empty() {
-    result == ground_tile(truth.wood.ground(square), :filled, result.style.background)
+    result == ground_tile(snow.wood.ground(square), :filled, result.style.background)
   } else {
     any step in of_page {
       is_latest(step, of_page) and shows_print(result, step, :by_stride, of_page.size > 1)

@@ -167,9 +167,9 @@ test "a note shows just what kneeling showed, at any time afterward" (
   minutes: u8,
 ) {
   var player = Player(seed)
-  truth = copy player.app.walk.mystery.night
+  night = copy player.app.walk.mystery.night
   prints =
-    grid.all_squares().filter(square => not plain.readable(truth, square, 8 * hour).is_empty())
+    grid.all_squares().filter(square => not plain.readable(night, square, 8 * hour).is_empty())
   player.go_to(prints[choice % prints.size])
   kneeling = kneeling_reading(player.press(" "))
   noted_at = player.app.walk.now
@@ -286,9 +286,9 @@ test "the replay's notebook has the pages that she handed in, and a paused repla
 
 test "the replay's notebook says when the fox was going to bed" {
   var player = Player(2)
-  truth = copy player.app.walk.mystery.night
-  step = truth.snow.steps.last_where(
-    step => step.motive is :going_to_bed and plain.can_read_at_seven(truth, step)
+  night = copy player.app.walk.mystery.night
+  step = night.snow.steps.last_where(
+    step => step.motive is :going_to_bed and plain.can_read_at_seven(night, step)
   ) else panic("none")
   player.go_to(step.to)
   expect not player.press(" o").contains("going to bed")

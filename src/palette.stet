@@ -18,7 +18,7 @@ pub const brambles = Color.rgb(112, 52, 72)
 pub const tracker = Color.rgb(255, 205, 70)
 pub const cursor = Color.rgb(0, 132, 150)
 pub const mark = Color.rgb(124, 58, 176)
-pub const truth = Color.rgb(200, 24, 52)
+pub const answer = Color.rgb(200, 24, 52)
 pub const ink = Color.rgb(20, 22, 34)
 
 // These are dark enough to show on snow.
@@ -29,7 +29,7 @@ pub table of_species(species: Species) -> Color {
 }
 
 // These are for text on the terminal's own background, which may be light or dark.
-pub table of_species_on_page(species: Species) -> Color {
+pub table of_species_in_text(species: Species) -> Color {
   :fox  => :rgb(226, 108, 36)
   :hare => :rgb(84, 142, 226)
   :deer => :rgb(138, 152, 52)

@@ -1,6 +1,6 @@
 // The true night, played back once her marks are in.
 import ./events { Event }
-import ./night { Night, dawn }
+import ./night { Night, beginning, dawn }
 import ./snow { Snow }
 import ./steps { Animal, Step, Time, minute }
 
@@ -9,32 +9,32 @@ const lingering_ticks = 7
 
 pub type Replay {
   // Everything before this time has been shown.
-  pub readonly now: Time = night.start,
+  pub readonly now: Time = beginning,
   pub readonly is_paused: Bool = false,
   ticks_to_linger: Size = 0,
 }
-  claim night.start <= @now <= dawn
+  claim beginning <= @now <= dawn
 
 pub fn Replay.new() -> Replay { Replay {} }
 
 pub fn Replay.is_playing(self) -> Bool { not @is_paused and @now < dawn }
 
 // Plays one minute, unless it's lingering.
-pub fn Replay.tick(edit self, truth: Night) {
+pub fn Replay.tick(edit self, night: Night) {
   if not @is_playing() { return }
   if @ticks_to_linger > 0 {
     @ticks_to_linger -= 1
     return
   }
 
-  before = @latest_event(truth)
+  before = @latest_event(night)
   @seek(@now + minute)
-  if @latest_event(truth) != before { @ticks_to_linger = lingering_ticks }
+  if @latest_event(night) != before { @ticks_to_linger = lingering_ticks }
 }
 
 // Winding stops at either end of the night.
 pub fn Replay.seek(edit self, time: Time) {
-  (@now, @ticks_to_linger) = (time.clamp(night.start, dawn), 0)
+  (@now, @ticks_to_linger) = (time.clamp(beginning, dawn), 0)
 }
 
 // Stops on the minute of this event.
@@ -50,22 +50,22 @@ pub fn Replay.play_or_pause(edit self) {
 
 pub fn Replay.has_shown(self, event: Event) -> Bool { event.time < @now }
 
-pub fn Replay.latest_event(self, truth: Night) -> Event? {
-  truth.events.last_where(event => @has_shown(event))
+pub fn Replay.latest_event(self, night: Night) -> Event? {
+  night.events.last_where(event => @has_shown(event))
 }
 
 // Returns the snow as it lay at this point in the night.
-pub fn Replay.snow(self, truth: Night) -> Snow {
+pub fn Replay.snow(self, night: Night) -> Snow {
   // The replay has every step that had been taken by then, in order, and no other.
-  claim result.steps == truth.snow.steps.filter(step => step.time < @now)
-  claim identical(result.wood, truth.snow.wood)
+  claim result.steps == night.snow.steps.filter(step => step.time < @now)
+  claim identical(result.wood, night.snow.wood)
 
-  var lying = Snow(truth.snow.wood)
-  for step in truth.snow.steps {
-    if step.time < @now { lying.tread(step) }
+  var snow = Snow(night.snow.wood)
+  for step in night.snow.steps {
+    if step.time < @now { snow.tread(step) }
   }
 
-  lying
+  snow
 }
 
 // Whether this is one of the steps, and its animal took no later one.
@@ -76,12 +76,12 @@ pub spec fn is_last_move(step: Step, taken: [Step]) -> Bool {
 }
 
 // Returns the step that brought this animal to where it is, or none if it hasn't stirred yet.
-pub fn latest_step(lying: Snow, animal: Animal) -> Step? {
+pub fn latest_step(snow: Snow, animal: Animal) -> Step? {
   claim if result is some(step) {
-    step.animal == animal and is_last_move(step, lying.steps)
+    step.animal == animal and is_last_move(step, snow.steps)
   } else {
-    every step in lying.steps { step.animal != animal }
+    every step in snow.steps { step.animal != animal }
   }
 
-  lying.steps.last_where(step => step.animal == animal)
+  snow.steps.last_where(step => step.animal == animal)
 }

@@ -3,21 +3,21 @@ import ./mystery { Mystery }
 import ./questions { Question }
 
 test "it plays through every event in order, and ends on the snow that she walked" (seed: u64) {
-  truth = copy Mystery.generate(seed).night
+  night = copy Mystery.generate(seed).night
   var replay = Replay(), ticks = 0
-  expect replay.snow(truth).steps.is_empty()
+  expect replay.snow(night).steps.is_empty()
   while replay.is_playing() {
     before = replay.now
-    replay.tick(truth)
+    replay.tick(night)
     expect replay.now == before or replay.now == before + minute
     ticks += 1
   }
 
-  expect 240 < ticks <= 240 + lingering_ticks * truth.events.size
-  expect truth.events.all(event => replay.has_shown(event))
-  lying = replay.snow(truth)
+  expect 240 < ticks <= 240 + lingering_ticks * night.events.size
+  expect night.events.all(event => replay.has_shown(event))
+  snow = replay.snow(night)
   expect grid.all_squares()
-    .all(square => lying.readable(square, dawn) == truth.snow.readable(square, dawn))
+    .all(square => snow.readable(square, dawn) == night.snow.readable(square, dawn))
 }
 
 test "stopping at an answer shows the fox's step from it or into it" (seed: u64) {
@@ -33,23 +33,23 @@ test "stopping at an answer shows the fox's step from it or into it" (seed: u64)
 }
 
 test "it can be paused, wound to either end and played again" {
-  truth = copy Mystery.generate(1).night
+  night = copy Mystery.generate(1).night
   var replay = Replay()
   replay.play_or_pause()
-  replay.tick(truth)
+  replay.tick(night)
   replay.seek(replay.now - 5 * minute)
-  expect replay.now == night.start
+  expect replay.now == beginning
   replay.seek(dawn + minute)
   expect replay.now == dawn
   replay.play_or_pause()
-  expect replay.now == night.start and replay.is_playing()
+  expect replay.now == beginning and replay.is_playing()
 }
 
 // The caption is "It springs, and the hare runs.", so in the next minute both take a bound.
 fn check_chases(seed: u64) {
-  truth = copy Mystery.generate(seed).night
-  for event in truth.events.filter(event => event.happening is :gave_chase) {
-    next = truth.snow.steps.filter(step => event.time < step.time <= event.time + minute)
+  night = copy Mystery.generate(seed).night
+  for event in night.events.filter(event => event.happening is :gave_chase) {
+    next = night.snow.steps.filter(step => event.time < step.time <= event.time + minute)
     expect next.any(step => step.animal is :fox and step.motive is :chasing)
     expect next.any(step => step.animal.species is :hare and step.motive is :fleeing)
   }

@@ -55,7 +55,7 @@ test "the replay keeps the fox in view" (seed: u64) {
   while playback.is_playing() {
     playback.seek(playback.now + minute)
     scene = Scene(app.walk, playback)
-    fox = replay.latest_step(scene.lying, :fox) else panic("it sets out at once")
+    fox = replay.latest_step(scene.snow, :fox) else panic("it sets out at once")
     expect scene.focus(app.walk).distance(fox.to) <= 5
   }
 }

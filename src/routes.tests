@@ -3,13 +3,13 @@ import ./grid { Heading, Square }
 import ./wood { Wood }
 
 // Returns the moves of a shortest way between two open squares.
-pub fn route(map: Wood, from: Square, to: Square) -> List<Heading> {
+pub fn route(wood: Wood, from: Square, to: Square) -> List<Heading> {
   var ways = Map<Square, Heading>(), pending = Deque<Square>()
   pending.push_back(to)
   while pending.pop_front() is some(square) {
     for heading in Heading.all {
       next = square.moved(heading) else continue
-      if map.ground(next).is_walkable and not ways.has(next) {
+      if wood.ground(next).is_walkable and not ways.has(next) {
         ways[next] = heading.turned(4)
         pending.push_back(next)
       }

@@ -7,32 +7,30 @@ import ./walk { Walk }
 
 pub type Scene {
   pub readonly playback: Replay,
-  pub readonly lying: Snow,
+  pub readonly snow: Snow,
   pub readonly animals: List<Step>,
 }
   // `animals` has the step that brought each to where it is, and no other.
-  claim every step: Step {
-    @animals.has(step) == replay.is_last_move(step, @lying.steps)
-  }
+  claim every step: Step { @animals.has(step) == replay.is_last_move(step, @snow.steps) }
 
 pub fn Scene.new(morning: Walk, playback: Replay) -> Scene {
   // It's the very night whose prints she walked among.
-  spec truth = morning.mystery.night.snow
-  claim result.lying.steps == truth.steps.filter(step => step.time < playback.now)
-  claim identical(result.lying.wood, truth.wood) and result.playback == playback
+  spec snow = morning.mystery.night.snow
+  claim result.snow.steps == snow.steps.filter(step => step.time < playback.now)
+  claim identical(result.snow.wood, snow.wood) and result.playback == playback
 
-  lying = playback.snow(morning.mystery.night)
+  snow = playback.snow(morning.mystery.night)
   Scene {
     playback,
-    animals: Animal.all.filter_map(animal => replay.latest_step(lying, animal)),
-    lying,
+    animals: Animal.all.filter_map(animal => replay.latest_step(snow, animal)),
+    snow,
   }
 }
 
 // The view follows the fox, from where it's about to come into the wood. It aims at the middle of
 // the last few steps, so that it doesn't jerk at each bound.
 pub fn Scene.focus(self, morning: Walk) -> Square {
-  trail = @lying.steps.filter(step => step.animal is :fox)
+  trail = @snow.steps.filter(step => step.animal is :fox)
   recent = trail.last_items(4)
   if not recent.is_empty() {
     (x, y) = (recent.sum(step => Int(step.to.x)), recent.sum(step => Int(step.to.y)))

@@ -140,7 +140,7 @@ fn why_empty(morning: Walk) -> Str {
 // Returns the lines about one print.
 fn description(step: Step, layer: Str, time: Time, reveals_step: Bool) -> List<List<Run>> {
   species = step.animal.species
-  colored = Style { color: palette.of_species_on_page(species), bold: true }
+  colored = Style { color: palette.of_species_in_text(species), bold: true }
   stride = step.stride_cm()
   var lines: List<List<Run>> = [
     [

@@ -95,7 +95,7 @@ pub table mark_text(question: Question) -> Str {
   :sleeping => "z?"
 }
 
-pub table truth_text(question: Question) -> Str {
+pub table answer_text(question: Question) -> Str {
   :startled => "!!"
   :sleeping => "zZ"
 }
@@ -130,6 +130,6 @@ pub spec fn shows_print(tile: Tile, step: Step, lettering: Lettering, has_others
   tile == print_tile(step, lettering, has_others, tile.style.background)
 }
 
-pub spec fn shows_ground(tile: Tile, lying: Snow, square: Square, now: Time) -> Bool {
-  tile == ground_tile(lying.wood.ground(square), lying.surface(square, now), tile.style.background)
+pub spec fn shows_ground(tile: Tile, snow: Snow, square: Square, now: Time) -> Bool {
+  tile == ground_tile(snow.wood.ground(square), snow.surface(square, now), tile.style.background)
 }

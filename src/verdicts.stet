@@ -22,7 +22,7 @@ pub fn show(morning: Walk, playback: Replay) {
 fn answer(morning: Walk, playback: Replay, question: Question) {
   ui.label(question.text, style: Style { bold: true })
   ui.label(
-    "{tiles.mark_text(question)} your mark  {tiles.truth_text(question)} the truth",
+    "{tiles.mark_text(question)} your mark  {tiles.answer_text(question)} the truth",
     style: dim,
   )
   event = morning.mystery.event(question)

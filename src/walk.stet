@@ -4,7 +4,7 @@ import ./fairness { Start, ten_minutes }
 import ./grid { Heading, Square }
 import ./mystery { Lateness, Mystery }
 import ./questions { Question, Verdict }
-import ./snow { Clarity, Snow }
+import ./snow { Clarity, Snow, is_in_order }
 import ./steps { Step, Time }
 import ./wood
 
@@ -43,8 +43,8 @@ pub type Walk {
   claim every method { identical(@mystery, old @mystery) and @now >= old @now }
 
 // A note holds only steps that were really taken onto its square, with later ones over earlier.
-spec fn is_true_note(truth: Snow, square: Square, pile: [Step]) -> Bool {
-  snow.is_in_order(pile) and every step in pile { truth.steps.has(step) and step.to == square }
+spec fn is_true_note(snow: Snow, square: Square, pile: [Step]) -> Bool {
+  is_in_order(pile) and every step in pile { snow.steps.has(step) and step.to == square }
 }
 
 // A note never changes. A new one is made from her knees, of her square or one next to it, and
@@ -91,18 +91,18 @@ pub fn Walk.new(take mystery: Mystery, late: Lateness = 0) -> Walk {
 // would weaken along with them. This goes by the night's steps alone, so it fails if the rule and
 // its code are both loosened, say to take a print far from the bed as a clue.
 pub proof fn no_answer_is_snowed_under(walk: Walk, question: Question) {
-  spec truth = walk.mystery.night.snow
-  claim any step in truth.steps {
+  spec snow = walk.mystery.night.snow
+  claim any step in snow.steps {
     step.animal is :fox
-      and truth.wood.ground(step.to) is :snow
+      and snow.wood.ground(step.to) is :snow
       and grid.is_within(step.to, walk.mystery.event(question).place, 1)
       and walk.set_out - step.time < 3 * 3600 + 1800
   }
 
-  prove any step in truth.steps {
+  prove any step in snow.steps {
     step.animal is :fox
       and grid.is_within(step.to, walk.mystery.event(question).place, 1)
-      and truth.readable(step.to, walk.set_out + ten_minutes).has(step)
+      and snow.readable(step.to, walk.set_out + ten_minutes).has(step)
   } by {
     cases question
   }
@@ -173,7 +173,7 @@ pub fn Walk.verdict(self, question: Question) -> Verdict {
   questions.judge(@mark_for(question), @mystery.event(question).place)
 }
 
-// How far her mark is from the truth.
+// How far her mark is from the answer.
 pub fn Walk.squares_off(self, question: Question) -> Int {
   claim @mark_is_within(question, result) and not @mark_is_within(question, result - 1)
 

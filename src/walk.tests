@@ -9,9 +9,8 @@ fn Walk.go_to(edit self, target: Square) {
 
 fn at_fresh_print() -> Walk {
   var walk = Walk(Mystery.generate(1))
-  truth = copy walk.mystery.night.snow
-  latest =
-    truth.steps.last_where(step => truth.wood.ground(step.to).takes_prints) else panic("none")
+  snow = copy walk.mystery.night.snow
+  latest = snow.steps.last_where(step => snow.wood.ground(step.to).takes_prints) else panic("none")
   walk.go_to(latest.to)
   walk
 }
@@ -101,8 +100,8 @@ test "her notes are what could be read when she first knelt by each square" (
   moves: List<Move>,
 ) {
   var walk = Walk(Mystery.generate(seed)), model = Map<Square, Note>()
-  truth = copy walk.mystery.night
-  prints = truth.snow.steps.filter(step => truth.snow.wood.ground(step.to) is :snow)
+  night = copy walk.mystery.night
+  prints = night.snow.steps.filter(step => night.snow.wood.ground(step.to) is :snow)
   walk.go_to(prints[first_print % prints.size].to)
   walk.now += delay
   for move in [Move.kneel_or_stand] + moves {
@@ -114,12 +113,12 @@ test "her notes are what could be read when she first knelt by each square" (
 
     for square in [walk.at] + Heading.all.filter_map(heading => walk.at.moved(heading)) {
       if walk.is_kneeling and not model.has(square) {
-        model[square] = Note { time: walk.now, prints: plain.readable(truth, square, walk.now) }
+        model[square] = Note { time: walk.now, prints: plain.readable(night, square, walk.now) }
       }
     }
 
     expect walk.notes == model
-    expect walk.prints_here() == plain.readable(truth, walk.at, walk.now)
+    expect walk.prints_here() == plain.readable(night, walk.at, walk.now)
   }
 }
 
@@ -130,8 +129,8 @@ test "a late walker finds the snow that an early one finds at the same time on t
 ) {
   var early = Walk(Mystery.generate(seed)), tardy = Walk(Mystery.generate(seed), late)
   expect tardy.at == wood.gate and tardy.notes.is_empty() and tardy.seen == early.seen
-  truth = copy early.mystery.night
-  prints = truth.snow.steps.filter(step => truth.snow.wood.ground(step.to) is :snow)
+  night = copy early.mystery.night
+  prints = night.snow.steps.filter(step => night.snow.wood.ground(step.to) is :snow)
   target = prints[choice % prints.size].to
 
   // The early one waits on the gate, on and off her knees, and takes no notes with her.
@@ -143,7 +142,7 @@ test "a late walker finds the snow that an early one finds at the same time on t
   tardy.kneel_or_stand()
 
   expect tardy.now == early.now and tardy.notes == early.notes
-  expect tardy.prints_here() == plain.readable(truth, target, tardy.now)
+  expect tardy.prints_here() == plain.readable(night, target, tardy.now)
   for square in grid.all_squares() { expect tardy.surface(square) == early.surface(square) }
 }
 

@@ -14,11 +14,11 @@ import ./walk { Walk }
 pub fn known_tile(morning: Walk, square: Square) -> Tile {
   // Unless she or a mark is on it, a square shows the latest print that she noted there. With no
   // note it shows just the ground, and any dent as it is now.
-  spec truth = morning.mystery.night.snow
+  spec snow = morning.mystery.night.snow
   spec noted = morning.noted(square)
   claim if square != morning.at and not is_marked(morning, square) and morning.has_seen(square) {
     if noted.is_empty() {
-      shows_ground(result, truth, square, morning.now)
+      shows_ground(result, snow, square, morning.now)
     } else {
       any step in noted {
         is_latest(step, noted) and shows_print(result, step, :by_species, noted.size > 1)

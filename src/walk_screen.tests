@@ -40,9 +40,9 @@ test "brambles and trees stop her at no cost in time, and the message names them
 
 test "a print shows its species and heading only once she has knelt by it" {
   var player = Player(1)
-  truth = copy player.app.walk.mystery.night.snow
-  print = truth.steps.last_where(
-    step => step.animal is :fox and truth.readable(step.to, 7 * hour) == [step]
+  snow = copy player.app.walk.mystery.night.snow
+  print = snow.steps.last_where(
+    step => step.animal is :fox and snow.readable(step.to, 7 * hour) == [step]
   ) else panic("none")
   player.go_to(print.to)
   expect not player.press("").contains("f{print.heading.arrow}")
@@ -119,8 +119,8 @@ test "as any print fills, the panel says what's underfoot and the legend has its
   choice: u16,
 ) {
   var player = Player(seed)
-  truth = copy player.app.walk.mystery.night
-  open = truth.snow.steps.filter(step => truth.snow.wood.ground(step.to).is_walkable)
+  night = copy player.app.walk.mystery.night
+  open = night.snow.steps.filter(step => night.snow.wood.ground(step.to).is_walkable)
   square = open[choice % open.size].to
   player.go_to(square)
 
@@ -128,9 +128,9 @@ test "as any print fills, the panel says what's underfoot and the legend has its
   for time in 7 * hour..=12 * hour by 30 * minute {
     player.dawdle(time)
     screen = player.press("")
-    sign = plain.ground_text(truth, square, player.app.walk.now)
+    sign = plain.ground_text(night, square, player.app.walk.now)
     expect underfoot_text(screen) == match sign {
-      "• " if plain.readable(truth, square, player.app.walk.now + 30).is_empty() =>
+      "• " if plain.readable(night, square, player.app.walk.now + 30).is_empty() =>
         too_late_to_kneel
       "• " => invitation
       "· " => only_a_dent
@@ -166,9 +166,9 @@ test "in any print's last minutes, the panel says truly whether kneeling will re
   choice: u16,
 ) {
   var player = Player(seed)
-  truth = copy player.app.walk.mystery.night
+  night = copy player.app.walk.mystery.night
   prints = grid.all_squares()
-    .filter(square => not plain.readable(truth, square, 7 * hour + 10 * minute).is_empty())
+    .filter(square => not plain.readable(night, square, 7 * hour + 10 * minute).is_empty())
   player.go_to(prints[choice % prints.size])
   player.dawdle(player.app.walk.now + player.seconds_left() - 2 * minute)
   while not player.app.walk.prints_here().is_empty() {
@@ -205,14 +205,14 @@ test "at 10:30 the panel says that no print can be read, and she can still hand 
 
 test "kneeling lists a pile from the top down, with each print's heading and stride" {
   var player = Player(1)
-  truth = copy player.app.walk.mystery.night.snow
+  snow = copy player.app.walk.mystery.night.snow
   square = grid.all_squares().first_where(at => {
-    truth.readable(at, 8 * hour) is [under, top] and under.animal.species != top.animal.species
+    snow.readable(at, 8 * hour) is [under, top] and under.animal.species != top.animal.species
   }) else panic("none")
 
   player.go_to(square)
   expect player.press("").contains("Something has stepped")
-  [earlier, later] = truth.readable(square, 8 * hour) else panic("it has two")
+  [earlier, later] = snow.readable(square, 8 * hour) else panic("it has two")
   expect earlier.time < later.time
   lines = words_of(kneeling_reading(player.press(" ")))
   expect lines[0].contains("top: {later.animal.species.name} {later.heading.arrow}")
@@ -223,17 +223,17 @@ test "kneeling lists a pile from the top down, with each print's heading and str
 
 test "the close-up shows a pile as it is now, and not as she noted it" {
   var player = Player(1)
-  truth = copy player.app.walk.mystery.night
-  square = grid.all_squares().first_where(at => plain.readable(truth, at, 8 * hour).size == 3)
+  night = copy player.app.walk.mystery.night
+  square = grid.all_squares().first_where(at => plain.readable(night, at, 8 * hour).size == 3)
     else panic("none")
   player.go_to(square)
   _ = player.press("  ")
-  pile = plain.readable(truth, square, 8 * hour)
+  pile = plain.readable(night, square, 8 * hour)
 
   // The bottom print has just been lost, and the top one is blurred.
   player.dawdle(max(pile[0].time + 210 * minute, pile[2].time + 150 * minute))
   reading = kneeling_reading(player.press(" "))
-  left = plain.readable(truth, square, player.app.walk.now)
+  left = plain.readable(night, square, player.app.walk.now)
   expect left == pile[1..]
   expect shows_close_up(reading, left, player.app.walk.now)
   lines = words_of(reading)
@@ -251,8 +251,8 @@ test "the close-up shows a pile as it is now, and not as she noted it" {
 
 test "ice shows no print, though an animal crossed it" {
   var player = Player(1)
-  truth = copy player.app.walk.mystery.night.snow
-  step = truth.steps.last_where(step => truth.wood.ground(step.to) is :ice) else panic("none")
+  snow = copy player.app.walk.mystery.night.snow
+  step = snow.steps.last_where(step => snow.wood.ground(step.to) is :ice) else panic("none")
   player.go_to(step.to)
   expect player.press(" ").contains("Bare ice takes no prints.")
 }
@@ -301,12 +301,12 @@ test "however late she asks for, it's the wood's own night, and fair at the time
   late: Lateness,
 ) {
   var player = Player(seed, late: late)
-  truth = Mystery.generate(seed).night
-  expect player.app.walk.mystery.night.snow.steps == truth.snow.steps
+  night = Mystery.generate(seed).night
+  expect player.app.walk.mystery.night.snow.steps == night.snow.steps
   (now, asked) = (player.app.walk.now, 7 * hour + late * minute)
   opening = player.press("")
-  expect opening.contains("walking  {clock(now)}") and plain.is_fair(truth, now)
-  expect (now == asked) == plain.is_fair(truth, asked)
+  expect opening.contains("walking  {clock(now)}") and plain.is_fair(night, now)
+  expect (now == asked) == plain.is_fair(night, asked)
   expect (now == asked) == message(opening).is_blank()
 }
 

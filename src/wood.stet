@@ -85,25 +85,25 @@ pub spec fn Wood.is_in_reach(self, square: Square, moves: Int) -> Bool {
 }
 
 // She can go along the south edge, and then north a row at a time, sidestepping what's in the way.
-pub proof fn every_open_square_is_in_reach(map: Wood, square: Square, moves: Int) {
-  require map.ground(square) is :snow | :ice
+pub proof fn every_open_square_is_in_reach(wood: Wood, square: Square, moves: Int) {
+  require wood.ground(square) is :snow | :ice
   require moves
     >= if square.y == gate.y { (square.x - gate.x).abs() } else { grid.width + gate.y - square.y }
-  claim map.is_in_reach(square, moves)
+  claim wood.is_in_reach(square, moves)
   decreases moves
 
   if square == gate { return }
   before = if square.y == gate.y {
     Square { x: if square.x < gate.x { square.x + 1 } else { square.x - 1 }, y: gate.y }
-  } else if is_open(map.features, Square { x: square.x, y: square.y + 1 }) {
+  } else if is_open(wood.features, Square { x: square.x, y: square.y + 1 }) {
     Square { x: square.x, y: square.y + 1 }
-  } else if is_open(map.features, Square { x: square.x - 1, y: square.y + 1 }) {
+  } else if is_open(wood.features, Square { x: square.x - 1, y: square.y + 1 }) {
     Square { x: square.x - 1, y: square.y + 1 }
   } else {
     Square { x: square.x + 1, y: square.y + 1 }
   }
 
-  every_open_square_is_in_reach(map, before, moves - 1)
+  every_open_square_is_in_reach(wood, before, moves - 1)
 }
 
 // A field of snow with nothing in it.
