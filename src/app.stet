@@ -140,7 +140,7 @@ pub fn App.next_wood(edit self) {
 
 fn obstacle(morning: Walk, heading: Heading) -> Text {
   square = morning.at.moved(heading) else return "The wood ends here."
-  ground = morning.mystery.night.snow.wood.ground(square)
+  ground = morning.ground(square)
   if ground is :brambles {
     "The brambles are too thick to enter, or to see into."
   } else {

@@ -32,7 +32,7 @@ pub fn notebook_tile(morning: Walk, book: Notebook, square: Square) -> Tile {
 fn page_tile(morning: Walk, page: Species, square: Square) -> Tile {
   // A noted square shows the latest print of this species in its note, or else ground with no dent.
   // The snow as it is now shows only where she has no note.
-  spec snow = morning.mystery.night.snow
+  spec snow = morning.snow()
   spec of_page = morning.noted(square).filter(step => step.animal.species == page)
   claim if not morning.has_seen(square) {
     result == Tile { text: "░░", style: Style { color: palette.mist, background: palette.dusk } }
@@ -51,7 +51,7 @@ fn page_tile(morning: Walk, page: Species, square: Square) -> Tile {
     if prints.last() is some(latest) {
       print_tile(latest, :by_stride, prints.size > 1, background)
     } else {
-      ground_tile(morning.mystery.night.snow.wood.ground(square), :filled, background)
+      ground_tile(morning.ground(square), :filled, background)
     }
   })
 }

@@ -209,9 +209,7 @@ test "the notebook can mark ice that's out of sight now, but no tree" {
   morning = copy player.app.walk
   ground = each(wood.Ground.all)
   square = grid.all_squares().first_where(at => {
-    morning.mystery.night.snow.wood.ground(at) == ground
-      and morning.has_seen(at)
-      and not morning.can_see(at)
+    morning.ground(at) == ground and morning.has_seen(at) and not morning.can_see(at)
   }) else panic("none")
 
   screen = player.press(

@@ -57,7 +57,7 @@ pub fn Player.dawdle(edit self, until: Time) {
 }
 
 pub fn Player.go_to(edit self, target: Square) {
-  for heading in route(@app.walk.mystery.night.snow.wood, @app.walk.at, target) {
+  for heading in route(@app.walk.snow().wood, @app.walk.at, target) {
     _ = @press(["k", "u", "l", "n", "j", "b", "h", "y"][Int(heading)])
     expect @app.notice == ""
   }
@@ -67,12 +67,11 @@ pub fn Player.go_to(edit self, target: Square) {
 
 // Marks an open square that's exactly this many moves from the answer.
 pub fn Player.mark_off_by(edit self, question: Question, squares: Int) {
-  wood = copy @app.walk.mystery.night.snow.wood
   place = @app.walk.mystery.event(question).place
   @go_to(
     grid.all_squares().first_where(square => {
       max((square.x - place.x).abs(), (square.y - place.y).abs()) == squares
-        and wood.ground(square).is_walkable
+        and @app.walk.ground(square).is_walkable
     }) else panic("none")
   )
 

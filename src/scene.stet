@@ -15,7 +15,7 @@ pub type Scene {
 
 pub fn Scene.new(morning: Walk, playback: Replay) -> Scene {
   // It's the very night whose prints she walked among.
-  spec snow = morning.mystery.night.snow
+  spec snow = morning.snow()
   claim result.snow.steps == snow.steps.filter(step => step.time < playback.now)
   claim identical(result.snow.wood, snow.wood) and result.playback == playback
 
@@ -37,6 +37,6 @@ pub fn Scene.focus(self, morning: Walk) -> Square {
     return Square { x: x / recent.size, y: y / recent.size }
   }
 
-  first = morning.mystery.night.snow.steps.first_where(step => step.animal is :fox)
+  first = morning.snow().steps.first_where(step => step.animal is :fox)
   first?.from else panic("the fox of a fair night has moved")
 }

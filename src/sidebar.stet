@@ -130,9 +130,7 @@ fn pile_view(pile: [Step], time: Time, reveals_steps: Bool) {
 }
 
 fn why_empty(morning: Walk) -> Str {
-  if morning.mystery.night.snow.wood.ground(morning.at) is :ice {
-    return "Bare ice takes no prints."
-  }
+  if morning.ground(morning.at) is :ice { return "Bare ice takes no prints." }
 
   if morning.surface(morning.at) is :dent { only_a_dent } else { "Smooth snow." }
 }

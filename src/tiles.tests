@@ -19,7 +19,7 @@ test "no print, dent, tree or mark vanishes into its background on a terminal wi
   var tiles: List<Tile> = [known_tile(morning, wood.gate), known_tile(morning, morning.at)]
   tiles.push(notebook_tile(morning, Notebook { cursor: morning.at }, morning.at))
   tiles.push(badge(answer_text(:startled), palette.answer))
-  steps = Animal.all.filter_map(animal => replay.latest_step(morning.mystery.night.snow, animal))
+  steps = Animal.all.filter_map(animal => replay.latest_step(morning.snow(), animal))
   for background in [palette.lit_snow, palette.shaded_snow] {
     for ground in Ground.all {
       for surface in Clarity.all { tiles.push(ground_tile(ground, surface, background)) }

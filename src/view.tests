@@ -16,7 +16,7 @@ test "a whole game: right marks, the replay to its end, and the next wood" {
   expect ending.contains("the night  7:00") and ending.count("Found it!") == 2
   expect ending.contains("You found 2 of 2") and ending.contains("curls up")
   expect player.press("n").contains("wood 3") and player.app.walk.marks.is_empty()
-  expect player.app.walk.mystery.night.snow.steps == Mystery.generate(3).night.snow.steps
+  expect player.app.walk.snow().steps == Mystery.generate(3).night.snow.steps
 }
 
 type Extent = Int where 0 <= it <= 130
@@ -45,7 +45,7 @@ test "any keys, at any size of screen, can be followed by quitting" (
 test "the wood that she walks is the one with that number" (seed: u64) {
   var player = Player(seed)
   expect player.press("").contains("wood {seed} ")
-  expect player.app.walk.mystery.night.snow.steps == Mystery.generate(seed).night.snow.steps
+  expect player.app.walk.snow().steps == Mystery.generate(seed).night.snow.steps
 }
 
 test "the wood after the last is wood 0, and the guide stays closed" {

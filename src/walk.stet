@@ -6,7 +6,7 @@ import ./mystery { Lateness, Mystery }
 import ./questions { Question, Verdict }
 import ./snow { Clarity, Snow, is_in_order }
 import ./steps { Step, Time }
-import ./wood
+import ./wood { Ground }
 
 // Time passes only when she does something. These are in seconds.
 const pace_time = 6
@@ -57,7 +57,7 @@ spec fn notes_follow(before: Map<Square, Note>, after: Walk) -> Bool {
         and grid.is_within(after.at, square, 1)
         and after.notes.get(square) is some(note)
         and note.time == after.now
-        and note.prints == after.mystery.night.snow.readable(square, after.now))
+        and note.prints == after.snow().readable(square, after.now))
   }
 }
 
@@ -80,8 +80,21 @@ pub fn Walk.new(take mystery: Mystery, late: Lateness = 0) -> Walk {
 
   set_out = mystery.latest_fair_start(late)
   var walk = Walk { mystery: Frozen.of(mystery), set_out, now: set_out }
-  walk.look()
+  walk.look_around()
   walk
+}
+
+// The snow of her night.
+pub fn Walk.snow(self) -> read Snow {
+  claim identical(result, @mystery.night.snow)
+
+  @mystery.night.snow
+}
+
+pub fn Walk.ground(self, square: Square) -> Ground {
+  claim result == @mystery.night.snow.wood.ground(square)
+
+  @snow().wood.ground(square)
 }
 
 // Lying in never sends her after an answer that the snow has already wiped out: as she sets out,
@@ -91,7 +104,7 @@ pub fn Walk.new(take mystery: Mystery, late: Lateness = 0) -> Walk {
 // would weaken along with them. This goes by the night's steps alone, so it fails if the rule and
 // its code are both loosened, say to take a print far from the bed as a clue.
 pub proof fn no_answer_is_snowed_under(walk: Walk, question: Question) {
-  spec snow = walk.mystery.night.snow
+  spec snow = walk.snow()
   claim any step in snow.steps {
     step.animal is :fox
       and snow.wood.ground(step.to) is :snow
@@ -110,9 +123,7 @@ pub proof fn no_answer_is_snowed_under(walk: Walk, question: Question) {
 
 // Walks or crawls one square. Returns false if something's in the way, which takes no time.
 pub fn Walk.go(edit self, heading: Heading) -> Bool {
-  claim result
-    == ((old @at).moved(heading) is some(ahead)
-      and @mystery.night.snow.wood.ground(ahead) is :snow | :ice)
+  claim result == ((old @at).moved(heading) is some(ahead) and @ground(ahead) is :snow | :ice)
 
   claim if result {
     (old @at).moved(heading) == @at
@@ -125,10 +136,11 @@ pub fn Walk.go(edit self, heading: Heading) -> Bool {
   claim @is_kneeling == old @is_kneeling and identical(@marks, old @marks)
 
   next = @at.moved(heading) else return false
-  if not @mystery.night.snow.wood.ground(next).is_walkable { return false }
+  if not @ground(next).is_walkable { return false }
   @at = next
   @now += if @is_kneeling { crawl_time } else { pace_time }
-  @look()
+  @look_around()
+  @take_notes()
   true
 }
 
@@ -139,7 +151,7 @@ pub fn Walk.kneel_or_stand(edit self) {
 
   @is_kneeling = not @is_kneeling
   if @is_kneeling { @now += kneel_time }
-  @look()
+  @take_notes()
 }
 
 // Puts this question's mark on the square, moving it if it was elsewhere.
@@ -188,9 +200,9 @@ pub spec fn Walk.mark_is_within(self, question: Question, squares: Int) -> Bool 
 pub fn Walk.has_seen(self, square: Square) -> Bool { @seen.has(square) }
 
 pub fn Walk.has_seen_open_ground(self, square: Square) -> Bool {
-  claim result == (@has_seen(square) and @mystery.night.snow.wood.ground(square) is :snow | :ice)
+  claim result == (@has_seen(square) and @ground(square) is :snow | :ice)
 
-  @has_seen(square) and @mystery.night.snow.wood.ground(square).is_walkable
+  @has_seen(square) and @ground(square).is_walkable
 }
 
 pub fn Walk.can_see(self, square: Square) -> Bool {
@@ -206,7 +218,7 @@ pub fn Walk.note(self, square: Square) -> Note? {
 
 // Returns the prints that she has noted on this square, from the bottom up.
 pub fn Walk.noted(self, square: Square) -> List<Step> {
-  claim is_true_note(@mystery.night.snow, square, result)
+  claim is_true_note(@snow(), square, result)
   claim if @notes.get(square) is some(note) { result == note.prints } else { result.is_empty() }
 
   @notes.get(square)?.prints else []
@@ -214,29 +226,34 @@ pub fn Walk.noted(self, square: Square) -> List<Step> {
 
 // Returns the prints that can still be read where she is, from the bottom up.
 pub fn Walk.prints_here(self) -> List<Step> {
-  claim is_true_note(@mystery.night.snow, @at, result)
+  claim is_true_note(@snow(), @at, result)
   claim every step in result { snow.clarity(step, @now).is_readable }
 
   // None is held back, so the one that she takes for the top print really is.
-  claim result == @mystery.night.snow.readable(@at, @now)
+  claim result == @snow().readable(@at, @now)
 
-  @mystery.night.snow.readable(@at, @now)
+  @snow().readable(@at, @now)
 }
 
-pub fn Walk.surface(self, square: Square) -> Clarity { @mystery.night.snow.surface(square, @now) }
+pub fn Walk.surface(self, square: Square) -> Clarity { @snow().surface(square, @now) }
 
 // Whether her square will still have a print to read once she has knelt.
 pub fn Walk.has_time_to_kneel(self) -> Bool {
-  not @mystery.night.snow.readable(@at, @now + kneel_time).is_empty()
+  not @snow().readable(@at, @now + kneel_time).is_empty()
 }
 
-fn Walk.look(edit self) {
-  claim identical(self, Walk { ..old self, seen: @seen, notes: @notes })
-  claim has_noted_around(self)
+fn Walk.look_around(edit self) {
+  claim identical(self, Walk { ..old self, seen: @seen })
 
   for square in @at.around(sight) {
     if @can_see(square) { @seen.add(square) }
   }
+}
+
+// She takes notes only from her knees.
+fn Walk.take_notes(edit self) {
+  claim identical(self, Walk { ..old self, notes: @notes })
+  claim has_noted_around(self)
 
   if not @is_kneeling { return }
   for square in @at.around(reach) {
@@ -244,7 +261,7 @@ fn Walk.look(edit self) {
 
     // A second reading could only show less than the first.
     if not @notes.has(square) {
-      @notes[square] = Note { time: @now, prints: @mystery.night.snow.readable(square, @now) }
+      @notes[square] = Note { time: @now, prints: @snow().readable(square, @now) }
     }
   }
 }

@@ -9,7 +9,7 @@ fn Walk.go_to(edit self, target: Square) {
 
 fn at_fresh_print() -> Walk {
   var walk = Walk(Mystery.generate(1))
-  snow = copy walk.mystery.night.snow
+  snow = copy walk.snow()
   latest = snow.steps.last_where(step => snow.wood.ground(step.to).takes_prints) else panic("none")
   walk.go_to(latest.to)
   walk
@@ -196,8 +196,8 @@ test "she never stands in a tree or a thicket, and leaves no prints" (
   var walk = Walk(Mystery.generate(seed))
   for move in moves {
     if move is some(heading) { _ = walk.go(heading) } else { walk.kneel_or_stand() }
-    expect walk.mystery.night.snow.wood.ground(walk.at).is_walkable
+    expect walk.ground(walk.at).is_walkable
   }
 
-  expect walk.mystery.night.snow.steps == Mystery.generate(seed).night.snow.steps
+  expect walk.snow().steps == Mystery.generate(seed).night.snow.steps
 }

@@ -14,7 +14,7 @@ import ./walk { Walk }
 pub fn known_tile(morning: Walk, square: Square) -> Tile {
   // Unless she or a mark is on it, a square shows the latest print that she noted there. With no
   // note it shows just the ground, and any dent as it is now.
-  spec snow = morning.mystery.night.snow
+  spec snow = morning.snow()
   spec noted = morning.noted(square)
   claim if square != morning.at and not is_marked(morning, square) and morning.has_seen(square) {
     if noted.is_empty() {
@@ -58,7 +58,7 @@ pub fn remembered_tile(
     return tile
   }
 
-  ground_tile(morning.mystery.night.snow.wood.ground(square), morning.surface(square), background)
+  ground_tile(morning.ground(square), morning.surface(square), background)
 }
 
 // The share of squares that have a flake over them at any moment.

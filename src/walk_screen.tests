@@ -40,7 +40,7 @@ test "brambles and trees stop her at no cost in time, and the message names them
 
 test "a print shows its species and heading only once she has knelt by it" {
   var player = Player(1)
-  snow = copy player.app.walk.mystery.night.snow
+  snow = copy player.app.walk.snow()
   print = snow.steps.last_where(
     step => step.animal is :fox and snow.readable(step.to, 7 * hour) == [step]
   ) else panic("none")
@@ -205,7 +205,7 @@ test "at 10:30 the panel says that no print can be read, and she can still hand 
 
 test "kneeling lists a pile from the top down, with each print's heading and stride" {
   var player = Player(1)
-  snow = copy player.app.walk.mystery.night.snow
+  snow = copy player.app.walk.snow()
   square = grid.all_squares().first_where(at => {
     snow.readable(at, 8 * hour) is [under, top] and under.animal.species != top.animal.species
   }) else panic("none")
@@ -251,7 +251,7 @@ test "the close-up shows a pile as it is now, and not as she noted it" {
 
 test "ice shows no print, though an animal crossed it" {
   var player = Player(1)
-  snow = copy player.app.walk.mystery.night.snow
+  snow = copy player.app.walk.snow()
   step = snow.steps.last_where(step => snow.wood.ground(step.to) is :ice) else panic("none")
   player.go_to(step.to)
   expect player.press(" ").contains("Bare ice takes no prints.")
@@ -302,7 +302,7 @@ test "however late she asks for, it's the wood's own night, and fair at the time
 ) {
   var player = Player(seed, late: late)
   night = Mystery.generate(seed).night
-  expect player.app.walk.mystery.night.snow.steps == night.snow.steps
+  expect player.app.walk.snow().steps == night.snow.steps
   (now, asked) = (player.app.walk.now, 7 * hour + late * minute)
   opening = player.press("")
   expect opening.contains("walking  {clock(now)}") and plain.is_fair(night, now)
