@@ -6,7 +6,7 @@ import ./palette
 import ./plain
 import ./replay { Replay }
 import ./replay_map { true_tile }
-import ./routes { route }
+import ./routes { go_to }
 import ./scene { Scene }
 import ./steps { Animal, Species, Step, Time, hour, minute }
 import ./walk { Walk }
@@ -30,10 +30,6 @@ fn print_text(step: Step, is_capital: Bool) -> Text {
   "{if is_capital { initial.upper_ascii() } else { Text(initial) }}{step.heading.arrow}"
 }
 
-fn Walk.go_to(edit self, target: Square) {
-  for heading in route(@mystery.night.snow.wood, @at, target) { expect @go(heading) }
-}
-
 test "her map shows the latest print of each note, and elsewhere the snow as it is now" (
   seed: u64,
 ) {
@@ -41,7 +37,7 @@ test "her map shows the latest print of each note, and elsewhere the snow as it 
   night = copy morning.mystery.night
   piles = grid.all_squares().filter(square => plain.readable(night, square, 9 * hour).size > 1)
   for stop in [morning.at] + copy piles.first_items(6) {
-    morning.go_to(stop)
+    go_to(edit morning, stop)
     morning.kneel_or_stand()
     for square in stop.around(1).filter(near => not notes.has(near)) {
       notes[square] = plain.readable(night, square, morning.now)
@@ -80,7 +76,7 @@ test "each page shows its species' latest print in each note, however much snow 
   night = copy morning.mystery.night
   piles = grid.all_squares().filter(square => plain.readable(night, square, 7 * hour).size > 1)
   for stop in piles.first_items(12) {
-    morning.go_to(stop)
+    go_to(edit morning, stop)
     morning.kneel_or_stand()
     for square in stop.around(1) { _ = noted_at.get_or_insert(square, morning.now) }
     morning.kneel_or_stand()

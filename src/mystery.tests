@@ -1,11 +1,7 @@
+import ./night { lived }
 import ./plain
 import ./snow { Clarity }
 import ./steps { clock, minute }
-
-fn lived(seed: u64) -> Night {
-  var rng = random.new(seed)
-  Night.live(edit rng)
-}
 
 fn Mystery.is_found_by(self, question: Question, mark: Square) -> Bool {
   questions.judge(mark, @event(question).place) is :found

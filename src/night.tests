@@ -1,6 +1,6 @@
 import ./steps { Step }
 
-fn lived(seed: u64) -> Night {
+pub fn lived(seed: u64) -> Night {
   var rng = random.new(seed)
   Night.live(edit rng)
 }

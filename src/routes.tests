@@ -1,5 +1,6 @@
 // Finds the tracker a way through the wood, for the tests that play the game.
 import ./grid { Heading, Square }
+import ./walk { Walk }
 import ./wood { Wood }
 
 // Returns the moves of a shortest way between two open squares.
@@ -24,4 +25,8 @@ pub fn route(wood: Wood, from: Square, to: Square) -> List<Heading> {
   }
 
   moves
+}
+
+pub fn go_to(edit walk: Walk, target: Square) {
+  for heading in route(walk.snow().wood, walk.at, target) { expect walk.go(heading) }
 }

@@ -1,24 +1,20 @@
 import ./night { dawn }
 import ./plain
-import ./routes { route }
+import ./routes { go_to }
 import ./steps { hour, minute }
-
-fn Walk.go_to(edit self, target: Square) {
-  for heading in route(@mystery.night.snow.wood, @at, target) { expect @go(heading) }
-}
 
 fn at_fresh_print() -> Walk {
   var walk = Walk(Mystery.generate(1))
   snow = copy walk.snow()
   latest = snow.steps.last_where(step => snow.wood.ground(step.to).takes_prints) else panic("none")
-  walk.go_to(latest.to)
+  go_to(edit walk, latest.to)
   walk
 }
 
 test "she sees only what's near, and remembers it" {
   var walk = Walk(Mystery.generate(1))
   expect walk.has_seen(Square { x: 12, y: 23 }) and not walk.has_seen(Square { x: 12, y: 22 })
-  walk.go_to(Square { x: 40, y: 0 })
+  go_to(edit walk, Square { x: 40, y: 0 })
   expect walk.has_seen(wood.gate) and not walk.can_see(wood.gate)
 }
 
@@ -75,7 +71,7 @@ test "a print that filled before she first knelt by it is never noted" {
 
 test "kneeling notes her square and the eight around it, and no more" {
   var walk = Walk(Mystery.generate(1))
-  walk.go_to(Square { x: 12, y: 28 })
+  go_to(edit walk, Square { x: 12, y: 28 })
   walk.kneel_or_stand()
   expect walk.notes.size == 9
   expect walk.notes.all((square, _) => 11 <= square.x <= 13 and 27 <= square.y <= 29)
@@ -102,7 +98,7 @@ test "her notes are what could be read when she first knelt by each square" (
   var walk = Walk(Mystery.generate(seed)), model = Map<Square, Note>()
   night = copy walk.mystery.night
   prints = night.snow.steps.filter(step => night.snow.wood.ground(step.to) is :snow)
-  walk.go_to(prints[first_print % prints.size].to)
+  go_to(edit walk, prints[first_print % prints.size].to)
   walk.now += delay
   for move in [Move.kneel_or_stand] + moves {
     match move {
@@ -136,9 +132,9 @@ test "a late walker finds the snow that an early one finds at the same time on t
   // The early one waits on the gate, on and off her knees, and takes no notes with her.
   while early.now < tardy.now or early.is_kneeling { early.kneel_or_stand() }
   early.notes.clear()
-  early.go_to(target)
+  go_to(edit early, target)
   early.kneel_or_stand()
-  tardy.go_to(target)
+  go_to(edit tardy, target)
   tardy.kneel_or_stand()
 
   expect tardy.now == early.now and tardy.notes == early.notes
@@ -159,7 +155,7 @@ test "a mark can be moved, and both are needed" {
 // Whether she reads this print if she goes straight to it from the gate, and kneels.
 fn reads_in_time(solved: Mystery, late: Lateness, print: Step) -> Bool {
   var walk = Walk(solved, late)
-  walk.go_to(print.to)
+  go_to(edit walk, print.to)
   walk.kneel_or_stand()
   walk.prints_here().has(print)
 }
