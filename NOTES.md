@@ -8,7 +8,7 @@
 5. I only set out at a fair time, and a night is thrown away only if 7:00 isn't one. A time is fair if all of these hold:
    - Three clues can still be read ten minutes later: the walking print at the fright, a bound from that spot, and a step beside the bed. So if I walk straight to any of them and kneel, I can read it.
    - Any chase that I can read at that time has some creeping that I can read.
-   - No chase passes for the fright at that time. One does if I can read its first bound, and it sprang from a square that's more than 2 from the fright, where I can read a walking fox print and no creeping one.
+   - No chase mimics the fright at that time. One does if I can read its first bound, and it sprang from a square that's more than 2 from the fright, where I can read a walking fox print and no creeping one.
 6. On a late walk I find just the snow that an early walker would find in that wood at the same time on the clock.
 7. The panel asks me to kneel just when kneeling would let me read a print on my square.
 8. The notebook shows exactly what I noted, however much snow has fallen since.

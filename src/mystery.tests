@@ -1,11 +1,78 @@
+// Each group of tests here begins with the rule that it guards.
 import ./night { lived }
-import ./plain
+import ./plain { Rule }
 import ./snow { Clarity }
 import ./steps { clock, minute }
 
 fn Mystery.is_found_by(self, question: Question, mark: Square) -> Bool {
   questions.judge(mark, @event(question).place) is :found
 }
+
+// Returns the first of this wood's nights that passes the test.
+fn first_night(seed: u64, is_kept: fn(Night) -> Bool) -> Night {
+  var rng = random.new(seed)
+  loop {
+    night = Night.live(edit rng)
+    if is_kept(night) { return night }
+  }
+}
+
+// Returns the nights that this wood throws away before the one that it keeps.
+fn passed_over(seed: u64) -> List<Night> {
+  kept = Mystery.generate(seed).night
+  expect plain.is_fair(kept)
+  var rng = random.new(seed), nights = List<Night>()
+  loop {
+    night = Night.live(edit rng)
+    if night.snow.steps == kept.snow.steps { return nights }
+    expect not plain.is_fair(night)
+    nights.push(night)
+  }
+}
+
+// Whether this wood throws a night away for breaking this rule, and no other.
+fn passes_over_for(seed: u64, rule: Rule) -> Bool {
+  passed_over(seed).any(night => plain.broken_rules(night) == [rule])
+}
+
+fn starts(seed: u64, asked: [Lateness]) -> List<Text> {
+  mystery = Mystery.generate(seed)
+  asked.map(late => clock(mystery.latest_fair_start(late)))
+}
+
+// A wood keeps the first night that's fair at 7:00, and throws a night away for nothing else.
+
+test "a wood's night is the first that's fair by the plain model" (seed: u64) {
+  expect Mystery.generate(seed).night.snow.steps
+    == first_night(seed, night => plain.is_fair(night)).snow.steps
+}
+
+test "most nights are fair, and some are refused though the fox was startled" {
+  nights = List.filled_by(200, seed => lived(u64(seed)))
+  refused = nights.filter(night => Mystery.of(night) is none)
+  expect refused.size < 100
+  expect refused.any(night => night.events.any(event => answers(event, :startled)))
+}
+
+test "a night is kept though the deer isn't home by seven" {
+  night = Mystery.generate(15).night
+  expect night.snow.steps.last_where(step => step.animal is :deer)?.to == Square { x: 33, y: 1 }
+}
+
+test "a wood keeps its first night with a print at each answer, if that night is fair" {
+  expect not passed_over(each(15, 42)).any(night => plain.answers_left_prints(night))
+}
+
+// Those nights are unfair because of the ten minutes, the fright's walking print or a chase.
+test "a print at each answer isn't enough: 59 of the first thousand woods pass over such a night" {
+  set_time_limit(120s)
+  woods = List
+    .filled_by(1000, seed => u64(seed))
+    .filter(seed => passed_over(seed).any(night => plain.answers_left_prints(night)))
+  expect woods.size == 59 and woods.first_items(7) == [114, 121, 141, 144, 167, 182, 183]
+}
+
+// The fright's walking print, its bound and a step beside the bed last ten minutes from the start.
 
 test "both events left a fox's print close by, where she can kneel and read it" (seed: u64) {
   mystery = Mystery.generate(seed)
@@ -20,15 +87,30 @@ test "both events left a fox's print close by, where she can kneel and read it" 
   }
 }
 
-test "most nights are fair, and some are refused though the fox was startled" {
-  nights = List.filled_by(200, seed => lived(u64(seed)))
-  refused = nights.filter(night => Mystery.of(night) is none)
-  expect refused.size < 100
-  expect refused.any(night => night.events.any(event => answers(event, :startled)))
+test "a night is passed over if the fright's walking print is trampled" {
+  seed: u64 = each(666, 577)
+  expect passes_over_for(seed, :walking_print_lasts)
+  expect plain.fright_shows_walking(Mystery.generate(seed).night)
 }
 
-test "a chase whose creeping was on ice, or is trampled, isn't left to pass for the fright" {
-  expect plain.chases_show_creeping(Mystery.generate(each(254, 408, 2841)).night)
+test "she sets out over ten minutes before the fright's walking print fills, ahead of its bound" {
+  night = Mystery.generate(0).night
+  expect plain.fright_shows_walking(night, dawn + 67 * minute)
+  expect plain.answers_left_prints(night, dawn + 68 * minute)
+  expect not plain.fright_shows_walking(night, dawn + 68 * minute)
+  expect not plain.answers_left_prints(night, dawn + 69 * minute)
+  expect starts(0, [56, 57, 58, 59, 90]) == ["7:56", "7:57", "7:57", "7:57", "7:57"]
+}
+
+// Any chase that she can read at the start has some creeping that she can read.
+
+test "a night is passed over if a chase's creeping was on ice, or is trampled" {
+  seed: u64 = each(254, 408, 2841)
+  expect passed_over(seed).any(night => {
+    plain.answers_left_prints(night) and not plain.chases_show_creeping(night)
+  })
+
+  expect plain.chases_show_creeping(Mystery.generate(seed).night)
 }
 
 test "a chase needs no creeping if it can't be read itself, and otherwise any one print of it" {
@@ -49,106 +131,6 @@ test "a chase needs no creeping if it can't be read itself, and otherwise any on
   expect mystery.event(:sleeping).place == Square { x: 15, y: 23 }
 }
 
-test "a fright whose walking print is trampled isn't asked about" {
-  expect plain.fright_shows_walking(Mystery.generate(each(666, 577)).night)
-}
-
-test "a chase that springs from walking prints, far from the fright, isn't left to pass for it" {
-  night = Mystery.generate(5177).night
-  decoy = Square { x: 7, y: 25 }
-  expect not night.snow.steps.any(step => {
-    step.motive is :chasing and step.from == decoy and plain.can_read_at_seven(night, step)
-  })
-
-  expect plain.is_fair(night)
-}
-
-// Returns the first of this wood's nights that passes the test.
-fn first_night(seed: u64, is_kept: fn(Night) -> Bool) -> Night {
-  var rng = random.new(seed)
-  loop {
-    night = Night.live(edit rng)
-    if is_kept(night) { return night }
-  }
-}
-
-test "a wood's night is the first that's fair by the plain model" (seed: u64) {
-  expect Mystery.generate(seed).night.snow.steps
-    == first_night(seed, night => plain.is_fair(night)).snow.steps
-}
-
-// Whether the wood passes over a night that has a print for each answer, because it would mislead.
-fn skips_misleading_night(seed: u64) -> Bool {
-  kept = Mystery.generate(seed).night
-  expect plain.is_fair(kept)
-  kept.snow.steps != first_night(seed, night => plain.answers_left_prints(night)).snow.steps
-}
-
-test "a wood whose night would mislead gets a fair one, and other woods keep theirs" {
-  for seed in [254, 408, 577, 666, 2841] { expect skips_misleading_night(u64(seed)) }
-  for seed in [15, 42] { expect not skips_misleading_night(u64(seed)) }
-}
-
-test "59 of the first thousand woods pass over a night that would mislead" {
-  set_time_limit(120s)
-  var skipping = List<Int>()
-  for seed in 0..1000 {
-    if skips_misleading_night(u64(seed)) { skipping.push(seed) }
-  }
-
-  expect skipping.size == 59 and skipping.first_items(7) == [114, 121, 141, 144, 167, 182, 183]
-}
-
-test "nine of the first thousand woods pass over a night just because a chase looks like the fright" {
-  set_time_limit(120s)
-  changed = List.filled_by(1000, seed => u64(seed)).filter(seed => {
-    Mystery.generate(seed).night.snow.steps
-      != first_night(seed, night => plain.has_every_clue(night)).snow.steps
-  })
-
-  expect changed == [121, 182, 323, 425, 638, 723, 725, 734, 837]
-}
-
-test "a chase may look like the fright if it springs within two squares of it" {
-  mystery = Mystery.generate(each(42, 330))
-  expect plain.false_frights(mystery.night) is [square] and mystery.is_found_by(:startled, square)
-}
-
-test "whenever she sets out, a mark on a chase that looks like the fright finds the fright" (
-  seed: u64,
-) {
-  mystery = Mystery.generate(seed)
-  for late in 0..=90 {
-    decoys = plain.false_frights(mystery.night, mystery.latest_fair_start(late))
-    expect decoys.all(square => mystery.is_found_by(:startled, square))
-  }
-}
-
-test "whatever she asks for, she sets out at the latest minute that's fair by the plain model" (
-  seed: u64,
-) {
-  mystery = Mystery.generate(seed)
-  var latest = dawn
-  for late in 0..=90 {
-    if plain.is_fair(mystery.night, dawn + late * minute) { latest = dawn + late * minute }
-    expect mystery.latest_fair_start(late) == latest
-  }
-}
-
-fn starts(seed: u64, asked: [Lateness]) -> List<Text> {
-  mystery = Mystery.generate(seed)
-  asked.map(late => clock(mystery.latest_fair_start(late)))
-}
-
-test "she sets out over ten minutes before the fright's walking print fills, ahead of its bound" {
-  night = Mystery.generate(0).night
-  expect plain.fright_shows_walking(night, dawn + 67 * minute)
-  expect plain.answers_left_prints(night, dawn + 68 * minute)
-  expect not plain.fright_shows_walking(night, dawn + 68 * minute)
-  expect not plain.answers_left_prints(night, dawn + 69 * minute)
-  expect starts(0, [56, 57, 58, 59, 90]) == ["7:56", "7:57", "7:57", "7:57", "7:57"]
-}
-
 test "a chase is judged as she sets out, and the fright ten minutes later" {
   night = Mystery.generate(1).night
   expect plain.fright_shows_walking(night, dawn + 59 * minute)
@@ -165,10 +147,57 @@ test "she doesn't set out while a chase has outlasted its creeping, but may once
   expect starts(43, [0, 1, 4, 5]) == ["7:00", "7:00", "7:00", "7:05"]
 }
 
-test "a night is kept though the deer isn't home by seven" {
-  night = Mystery.generate(15).night
-  expect night.snow.steps.last_where(step => step.animal is :deer)?.to == Square { x: 33, y: 1 }
+// At the start, no chase that's more than two squares from the fright mimics it.
+
+test "a night is passed over if a chase springs from walking prints, far from the fright" {
+  expect passes_over_for(5177, :no_chase_mimics_fright)
+  night = Mystery.generate(5177).night
+  decoy = Square { x: 7, y: 25 }
+  expect not night.snow.steps.any(step => {
+    step.motive is :chasing and step.from == decoy and plain.can_read_at_seven(night, step)
+  })
+
+  expect plain.is_fair(night)
 }
+
+test "nine of the first thousand woods pass over a night just because a chase mimics the fright" {
+  set_time_limit(120s)
+  woods = List
+    .filled_by(1000, seed => u64(seed))
+    .filter(seed => passes_over_for(seed, :no_chase_mimics_fright))
+  expect woods == [121, 182, 323, 425, 638, 723, 725, 734, 837]
+}
+
+test "a chase may look like the fright if it springs within two squares of it" {
+  mystery = Mystery.generate(each(42, 330))
+  expect plain.lookalike_chases(mystery.night) is [square]
+    and mystery.is_found_by(:startled, square)
+}
+
+test "whenever she sets out, a mark on a chase that looks like the fright finds the fright" (
+  seed: u64,
+) {
+  mystery = Mystery.generate(seed)
+  for late in 0..=90 {
+    decoys = plain.lookalike_chases(mystery.night, mystery.latest_fair_start(late))
+    expect decoys.all(square => mystery.is_found_by(:startled, square))
+  }
+}
+
+// She sets out when she asked to, or else at the latest minute before it that's fair.
+
+test "whatever she asks for, she sets out at the latest minute that's fair by the plain model" (
+  seed: u64,
+) {
+  mystery = Mystery.generate(seed)
+  var latest = dawn
+  for late in 0..=90 {
+    if plain.is_fair(mystery.night, dawn + late * minute) { latest = dawn + late * minute }
+    expect mystery.latest_fair_start(late) == latest
+  }
+}
+
+// A mark within two squares of an answer finds it.
 
 test "a mark beside the fox's thicket finds it, and a mark beside another doesn't" (seed: u64) {
   mystery = Mystery.generate(seed)

@@ -1,5 +1,6 @@
 // The rules about prints, worked out slowly from the night's list of steps, for tests to compare
-// the game with. The numbers come from NOTES.md, and nothing here asks the snow about its piles.
+// the game with. The numbers come from README.md and NOTES.md, and nothing here asks the snow about
+// its piles.
 import ./grid { Square }
 import ./night { Night }
 import ./steps { Species, Step, Time }
@@ -104,7 +105,7 @@ pub fn answers_left_prints(night: Night, now: Time = seven) -> Bool {
 
 // Returns the squares from which a chase looks like a fright now: she can read its first bound, and
 // the fox's prints where it sprang have a walk and no creep. She tells those by their strides.
-pub fn false_frights(night: Night, now: Time = seven) -> List<Square> {
+pub fn lookalike_chases(night: Night, now: Time = seven) -> List<Square> {
   hunts(night).filter_map(hunt => {
     bound = try hunt.bounds.first()
     pile = readable(night, bound.from, now).filter(step => step.animal is :fox)
@@ -115,20 +116,36 @@ pub fn false_frights(night: Night, now: Time = seven) -> List<Square> {
 }
 
 // Whether a mark on one of those squares wouldn't find the fright.
-pub fn chase_passes_for_fright(night: Night, now: Time = seven) -> Bool {
+fn chase_mimics_fright(night: Night, now: Time = seven) -> Bool {
   night.events.any(event => {
     event.happening is :startled_by_deer | :startled_by_snow
-      and false_frights(night, now).any(square => square.distance(event.place) > 2)
+      and lookalike_chases(night, now).any(square => square.distance(event.place) > 2)
   })
 }
 
-// The answers' prints have to last for ten minutes, and chases are judged as she sets out.
-pub fn has_every_clue(night: Night, start: Time = seven) -> Bool {
-  answers_left_prints(night, start + 600)
-    and fright_shows_walking(night, start + 600)
-    and chases_show_creeping(night, start)
+// The parts of the rule for a fair start, as NOTES.md gives it.
+pub type Rule =
+  | answers_prints_last
+  | walking_print_lasts
+  | chases_show_creeping
+  | no_chase_mimics_fright
+
+const ten_minutes = 600
+
+// The clues have to last for ten minutes, and chases are judged as she sets out.
+pub fn broken_rules(night: Night, start: Time = seven) -> List<Rule> {
+  Rule.all.filter(rule => not keeps(night, rule, start))
+}
+
+fn keeps(night: Night, rule: Rule, start: Time) -> Bool {
+  match rule {
+    :answers_prints_last => answers_left_prints(night, start + ten_minutes)
+    :walking_print_lasts => fright_shows_walking(night, start + ten_minutes)
+    :chases_show_creeping => chases_show_creeping(night, start)
+    :no_chase_mimics_fright => not chase_mimics_fright(night, start)
+  }
 }
 
 pub fn is_fair(night: Night, start: Time = seven) -> Bool {
-  has_every_clue(night, start) and not chase_passes_for_fright(night, start)
+  Rule.all.all(rule => keeps(night, rule, start))
 }
