@@ -1,10 +1,8 @@
 // The field guide, which opens the game and comes back with `?`.
 import extra/term_ui as ui
 import extra/tui { Run, Style }
-import ./palette
+import ./palette { bold, dim }
 import ./steps { Gait, Species, stride_cm }
-
-const bold = Style { bold: true }
 
 const story = "Last night a fox, three hares and a deer were out in this wood. Find where the fox was startled and where it sleeps, before fresh snow fills their prints."
 
@@ -47,10 +45,7 @@ pub fn show() {
 }
 
 fn stride_table() {
-  ui.label("stride  {Gait.all.map(gait => gait.name.pad_start(9)).join("")}", style: Style {
-    dim: true,
-  })
-
+  ui.label("stride  {Gait.all.map(gait => gait.name.pad_start(9)).join("")}", style: dim)
   for species in Species.all {
     strides = Gait.all.map(gait => {
       // Only the fox ever creeps.

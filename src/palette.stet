@@ -1,7 +1,10 @@
-// The game's colors. Nothing that she needs is told by color alone, so it can be played without
-// them.
-import extra/tui { Color }
+// The game's colors and text styles. Nothing that she needs is told by color alone, so it can be
+// played without color.
+import extra/tui { Color, Style }
 import ./steps { Species }
+
+pub const bold = Style { bold: true }
+pub const dim = Style { dim: true }
 
 pub const lit_snow = Color.rgb(238, 243, 250)
 pub const shaded_snow = Color.rgb(203, 208, 219)

@@ -4,7 +4,7 @@ import extra/tui { Run, Style }
 import ./close_up
 import ./grid { Square }
 import ./night
-import ./palette
+import ./palette { dim }
 import ./questions { Question }
 import ./snow
 import ./steps { Step, Time, clock }
@@ -28,8 +28,6 @@ const legend = [
 const page_legend = ["c creep  w walk  r run", "C W R  several of its kind"]
 
 const only_a_dent = "Only a dent. Too much snow has fallen to read it."
-
-const dim = Style { dim: true }
 
 pub fn show(morning: Walk) {
   if morning.is_kneeling { kneeling_view(morning) } else { standing_view(morning) }

@@ -2,13 +2,12 @@
 import extra/term_ui as ui
 import extra/tui { Style }
 import ./night
+import ./palette { bold, dim }
 import ./questions { Question, Verdict }
 import ./replay { Replay }
 import ./steps { clock, minute }
 import ./tiles
 import ./walk { Walk }
-
-const dim = Style { dim: true }
 
 pub fn show(morning: Walk, playback: Replay) {
   ui.column(gap: 1, () => {
@@ -20,7 +19,7 @@ pub fn show(morning: Walk, playback: Replay) {
 }
 
 fn answer(morning: Walk, playback: Replay, question: Question) {
-  ui.label(question.text, style: Style { bold: true })
+  ui.label(question.text, style: bold)
   ui.label(
     "{tiles.mark_text(question)} your mark  {tiles.answer_text(question)} the truth",
     style: dim,

@@ -1,6 +1,6 @@
 // What the screen shows, and what each key does.
 import extra/term_ui as ui
-import extra/tui { Frame, Key, Style }
+import extra/tui { Frame, Key }
 import ./app { App }
 import ./grid { Heading }
 import ./guide
@@ -8,6 +8,7 @@ import ./map
 import ./night
 import ./notebook { Notebook }
 import ./notebook_map
+import ./palette { bold, dim }
 import ./questions { Question }
 import ./replay { Replay }
 import ./replay_map
@@ -41,12 +42,18 @@ const wind_time = 3 * minute
 // Flakes drift down the screen all the time, but only her own actions move the clock.
 const flake_beat = 450ms
 
-const bold = Style { bold: true }
-const dim = Style { dim: true }
-
 table key_for(question: Question) -> Key {
   :startled => :char('s')
   :sleeping => :char('z')
+}
+
+fn pressed_question() -> Question? {
+  Question.all.first_where(question => ui.is_pressed(key_for(question)))
+}
+
+fn pressed_move() -> Heading? {
+  (_, heading) = try move_keys.first_where(((key, _)) => ui.is_pressed(key))
+  heading
 }
 
 table page_name(page: Species) -> Str {
@@ -103,20 +110,14 @@ fn walk_screen(app: App) {
 }
 
 fn walk_keys(edit app: App) {
-  for (key, heading) in move_keys {
-    if ui.is_pressed(key) { app.go(heading) }
-  }
-
+  if pressed_move() is some(heading) { app.go(heading) }
   if ui.is_pressed(:char(' ')) { app.kneel_or_stand() }
   if ui.is_pressed(:char('o')) { app.open_or_close_notebook() }
   marking_keys(edit app)
 }
 
 fn marking_keys(edit app: App) {
-  for question in Question.all {
-    if ui.is_pressed(key_for(question)) { app.mark(question) }
-  }
-
+  if pressed_question() is some(question) { app.mark(question) }
   if ui.is_pressed(:enter) { app.hand_in() }
 }
 
@@ -139,9 +140,7 @@ fn notebook_screen(app: App, book: Notebook) {
 }
 
 fn notebook_keys(edit app: App) {
-  for (key, heading) in move_keys {
-    if ui.is_pressed(key) { app.control_notebook((edit book, _) => book.move(heading)) }
-  }
+  if pressed_move() is some(heading) { app.control_notebook((edit book, _) => book.move(heading)) }
 
   if app.replay is none { marking_keys(edit app) } else { answer_keys(edit app) }
   if ui.is_pressed(:char('p')) { app.control_notebook((edit book, _) => book.turn_page()) }
@@ -149,10 +148,8 @@ fn notebook_keys(edit app: App) {
 }
 
 fn answer_keys(edit app: App) {
-  for question in Question.all {
-    if ui.is_pressed(key_for(question)) {
-      app.control_notebook((edit book, solved) => book.cursor = solved.event(question).place)
-    }
+  if pressed_question() is some(question) {
+    app.control_notebook((edit book, solved) => book.cursor = solved.event(question).place)
   }
 }
 
@@ -192,10 +189,8 @@ fn replay_keys(edit app: App) {
     app.control_replay((edit playback, solved) => playback.tick(solved.night))
   }
 
-  for question in Question.all {
-    if ui.is_pressed(key_for(question)) {
-      app.control_replay((edit playback, solved) => playback.stop_at(solved.event(question)))
-    }
+  if pressed_question() is some(question) {
+    app.control_replay((edit playback, solved) => playback.stop_at(solved.event(question)))
   }
 
   if ui.is_pressed(:char(' ')) {
