@@ -3,7 +3,9 @@
 import ./grid
 import ./mystery { Mystery }
 import ./player { Player }
-import ./screen_parts { message, note_heading, summary_text, title }
+import ./screen_parts {
+  kneeling_reading, message, note_heading, read_kneeling, summary_text, title, words_of,
+}
 import ./wood
 
 test "a whole game: right marks, the replay to its end, and the next wood" {
@@ -17,6 +19,19 @@ test "a whole game: right marks, the replay to its end, and the next wood" {
   expect ending.contains("You found 2 of 2") and ending.contains("curls up")
   expect player.press("n").contains("wood 3") and player.app.walk.marks.is_empty()
   expect player.app.walk.snow().steps == Mystery.generate(3).night.snow.steps
+}
+
+test "the example in README.md plays as it's shown" {
+  var player = Player(2)
+  expect words_of(kneeling_reading(player.press("luukkuuuuukuu ")))
+    == ["top: fox ← softened", "47 cm ━━━━", "under: fox ↗ blurred", "24 cm ━━"]
+  expect words_of(kneeling_reading(player.press("snnn")))
+    == ["fox ↘ softened", "143 cm ━━━━━━━━━━━"]
+  expect read_kneeling(player.press(" yyyyhyyyyybbbhbbbbb "))[0].ends_with("fox ← crisp")
+  expect player.sees(player.app.walk.at.x - 1, player.app.walk.at.y) == "##"
+  ending = player.press("z\r\r")
+  expect ending.count("Found it!") == 2
+  expect summary_text(ending) == "You found 2 of 2 in 5 minutes. You can read the snow."
 }
 
 type Extent = Int where 0 <= it <= 130
