@@ -10,7 +10,7 @@
    - Any chase that I can read at that time has some creeping that I can read.
    - No chase mimics the fright at that time. One does if I can read its first bound, and it sprang from a square that's more than 2 from the fright, where I can read a walking fox print and no creeping one.
 6. On a late walk I find just the snow that an early walker would find in that wood at the same time on the clock.
-7. The panel asks me to kneel just when kneeling would let me read a print on my square.
+7. The panel asks me to kneel just when kneeling would let me read a print on my square. If there's one that will fill before I can kneel, it says that instead, and I may still kneel.
 8. The notebook shows exactly what I noted, however much snow has fallen since.
 9. Until I hand in, the notebook gives away nothing that I didn't read: no print that I haven't noted, no step's time or purpose, and not which hare it was.
 10. Using the notebook changes nothing but my marks, and after I hand in, not even those.
@@ -22,7 +22,6 @@
 - A hare that's alarmed inside its thicket, and has no room to run, stays there.
 - The tracker leaves no prints, and her walk has no time limit.
 - She sees six squares around her, as the crow flies.
-- If the print under her will fill before she can kneel, the panel says so. She may still kneel.
 - The notebook opens on the fox's page, with its cursor on her square. The cursor goes anywhere in the wood, and shows what `@` or a mark covers.
 - On a page, noted snow with no print of that species is blank. Squares with no note are as on the walk's map, but no flakes drift over them.
 - A tree, a thicket or ice that she knelt by has an empty note.
