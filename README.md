@@ -72,9 +72,9 @@ Stet's prover has shown that these hold in every wood, whatever you do.
 - **Snow only takes evidence away.** A step onto snow can be read until it's three and a half hours old or has three prints on top of it, and never again after that.
 - **No animal is trapped by the trees.** One that means to take a step does, unless it would have to run from inside a thicket.
 - **You set out at a fair time.** It's the time that you asked for, or else the latest fair minute before it, and it doesn't change the wood's night. No night that's fair at 7:00 is judged unfair. Each of the three clues lasts long enough for you to walk straight to it and kneel.
-- **The walk keeps its rules.** Moving and kneeling take the times above, and the panel asks you to kneel just when that would let you read a print on your square.
+- **The walk keeps its rules.** Moving and kneeling take the times above, and while you stand, the panel asks you to kneel just when that would let you read a print on your square.
 - **A note never changes.** It holds exactly the prints that could be read when you first knelt by its square. Using the notebook changes nothing about your walk but your marks, and after you hand in, not even those.
-- **The maps show what you know.** On the walk and on each page, they choose the latest print that you noted, and give away nothing about a square that you haven't seen. A print's letter on a page, and the words that you read on your knees, don't tell when its step was taken, or why, or by which hare.
+- **The maps show what you know.** Unless you or a mark is in the way, a square shows the latest print that you noted there, or on a page the latest of that species. One that you haven't seen shows only fog. A print's letter on a page and its description in the panel depend only on what you could read, and not on why the step was taken, or by which hare, or exactly when.
 - **The replay is the night that left the prints,** and your marks are judged against that night, by the distances above.
 
 The proofs stop at which print or message is chosen, and say nothing about a run that crashes or never ends. The order of the prints rests on each step being later than the last, which the game checks as it runs.
@@ -84,7 +84,7 @@ The proofs stop at which print or message is chosen, and say nothing about a run
 - A fair night turns up for every wood's number, and the wood keeps the first one. The guide's advice solves most nights at 7:00.
 - A late walk and an early one find the same snow at the same time on the clock.
 - You see the right squares as you walk.
-- The notebook's panel shows a note as kneeling showed it, and leaves out each step's time and purpose until you hand in.
+- The notebook's panel shows a note as kneeling showed it. No panel adds the line with a step's time and purpose until you hand in.
 - The command line, the keys and all that's drawn on the screen work as described, including the example above. The three maps are compared, square by square, with a plain model of the night.
 - Nothing that you need on the map is the same color as its background, even with 16 colors. Nothing checks that the shades are easy to tell apart.
 
