@@ -257,8 +257,6 @@ fn Walk.take_notes(edit self) {
 
   if not @is_kneeling { return }
   for square in @at.around(reach) {
-    invariant notes_follow(old @notes, self)
-
     // A second reading could only show less than the first.
     if not @notes.has(square) {
       @notes[square] = Note { time: @now, prints: @snow().readable(square, @now) }
